@@ -1,0 +1,46 @@
+// The command: reads a teacher's outline, and lists its books.
+import cli
+import io
+import system
+import ./outline
+
+// Draws several tellings of a story side by side, with ribbons between their parallel episodes.
+data Options {
+  file: cli.FileOrDash,  // the books and their episodes, or - for standard input
+}
+
+Options is cli.Cli { file as "OUTLINE" }
+
+// The ways that a run can fail. Each one holds the message for the user.
+type Failure = bad_outline(Text) | unusable_file(Text) | write_failed(Text)
+
+fn read_outline(file: Path?) -> outline.Outline {
+  input = io.reader_or_stdin(file).read_all() catch e { fail Failure.unusable_file("{e}") }
+  outline.parse(input) catch e {
+    fail Failure.bad_outline("line {e.line}: {e.problem.message}")
+  }
+}
+
+fn run(options: Options) {
+  typed = read_outline(options.file.path())
+  output = typed.books.map(book => "{book.name}: {book.episodes.size}\n").join("")
+  io.with_stdout(add => add(output)) catch e { fail Failure.write_failed("{e}") }
+}
+
+// Prints the message on standard error, with any control characters escaped, and returns the code.
+fn report_error(exit_code: u8, message: Str) -> u8 {
+  io.report(exit_code, "ribbons: {system.unquoted_line(message)}")
+}
+
+fn main() -> u8 {
+  options = cli.read<Options>("ribbons") catch e { return cli.report(e) }
+  run(options) catch failure {
+    return match failure {
+      :bad_outline(message) => report_error(1, message)
+      :unusable_file(message) => report_error(2, message)
+      :write_failed(message) => report_error(3, "couldn't write the handout: {message}")
+    }
+  }
+
+  0
+}

@@ -1,0 +1,34 @@
+// These tests run the real main on a simulated machine.
+import server/scenarios { CommandResult, run_command }
+
+const lake = """
+  title: By the lake
+  [Matthew]
+  8:23-27 | Calming the storm | storm
+  13:1-9  | The sower         | sower
+  [Mark]
+  4:1-9   | The sower         | sower
+  4:26-29 | The growing seed
+  4:35-41 | Calming the storm | storm
+  """
+
+fn with_tool(scene: fn()) {
+  scenarios.run(main, autostart: false, files: [("lake", lake)], scene)
+}
+
+test "reads a file or standard input" with scenarios {
+  with_tool(() => {
+    expect run_command("lake") == CommandResult { stdout: "Matthew: 2\nMark: 3\n" }
+    expect run_command("-", input: lake) == run_command("lake")
+  })
+}
+
+test "says what's wrong, and prints nothing else" with scenarios {
+  with_tool(() => {
+    expect run_command("-", input: "[Mark]\n")
+      == CommandResult { exit_code: 1, stderr: "ribbons: line 1: this book has no episodes\n" }
+    expect run_command("x")
+      == CommandResult { exit_code: 2, stderr: "ribbons: \"x\": no such file or folder\n" }
+    expect run_command("").exit_code == 2
+  })
+}

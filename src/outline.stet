@@ -1,0 +1,98 @@
+// Reads the outline that a teacher types. README.md describes its format.
+import unicode
+import ./story { Book, Episode }
+
+pub data Outline { title: Text? = none, books: List<Book> = [] }
+
+pub table Problem   | message: Str {
+  not_utf8          | "this isn't UTF-8 text, so save the file as plain text in UTF-8"
+  control_character | "there's a control character here, which a picture can't show"
+  unknown_line      | "expected [Book], or an episode as in: 4:35-41 | Calming the storm | storm"
+  second_title      | "the handout already has a title"
+  blank_name        | "a book needs a name between its brackets"
+  repeated_book     | "there's already a book with this name"
+  empty_book        | "this book has no episodes"
+  no_book_yet       | "name the book, as in [Mark], before its episodes"
+  blank_reference   | "an episode needs a reference before its first |"
+  too_many_fields   | "an episode has at most three parts: reference | title | tag"
+  no_books          | "the outline has no books, so start one with a line such as [Mark]"
+}
+
+pub data Mistake { line: Int, problem: Problem }
+
+// An outline that's partly read. `book_line` is the line that named its last book.
+type Reader { outline: Outline = Outline {}, line: Int = 0, book_line: Int = 0 }
+
+pub fn parse(input: [u8]) -> Outline {
+  var reader = Reader {}
+  for line in (input.strip_prefix("\u{feff}") else input).split('\n') { reader.read_line(line) }
+
+  if reader.outline.books.is_empty() { fail Mistake { line: 1, problem: :no_books } }
+  reader.end_book()
+  reader.outline
+}
+
+fn Reader.mistake(self, problem: Problem) -> Mistake { Mistake { line: @line, problem } }
+
+fn Reader.read_line(edit self, bytes: [u8]) {
+  @line += 1
+  line = unicode.trim(bytes.utf8() else fail @mistake(:not_utf8))
+  if line.chars.any(c => is_control(c)) { fail @mistake(:control_character) }
+  if line.is_empty() or is_comment(line) { return }
+
+  // Inside a book, a bar always marks an episode, whatever its reference looks like.
+  if line.has('|') and not @outline.books.is_empty() {
+    @add_episode(line)
+  } else if setting(line, "title") is some(title) {
+    if @outline.title is not none { fail @mistake(:second_title) }
+    @outline.title = title
+  } else if line.has('|') {
+    fail @mistake(:no_book_yet)
+  } else {
+    @start_book(bracketed(line) else fail @mistake(:unknown_line))
+  }
+}
+
+fn Reader.start_book(edit self, name: Str) {
+  @end_book()
+  if name.is_empty() { fail @mistake(:blank_name) }
+  key = story.key(name)
+  if @outline.books.any(book => story.key(book.name) == key) { fail @mistake(:repeated_book) }
+  @outline.books.push(Book { name, episodes: [] })
+  @book_line = @line
+}
+
+fn Reader.end_book(self) {
+  if @outline.books.last() is some(book) and book.episodes.is_empty() {
+    fail Mistake { line: @book_line, problem: :empty_book }
+  }
+}
+
+fn Reader.add_episode(edit self, line: Str) {
+  fields = line.split('|').map(field => unicode.trim(field))
+  if fields.size > 3 { fail @mistake(:too_many_fields) }
+  if fields[0].is_empty() { fail @mistake(:blank_reference) }
+
+  var episode = Episode { reference: fields[0], title: fields[1] }
+  if fields.get(2) is some(tag) and not tag.is_empty() { episode.tag = story.key(tag) }
+  @outline.books[@outline.books.size - 1].episodes.push(episode)
+}
+
+// "#12 | The flood" is an episode, so that a reference can begin with a number sign.
+fn is_comment(line: Str) -> Bool {
+  line.starts_with("# ") or (line.starts_with("#") and not line.has('|'))
+}
+
+// SVG is XML, which has no way to write most of these.
+fn is_control(c: Char) -> Bool { (c < ' ' and c != '\t') or c is '\u{fffe}' | '\u{ffff}' }
+
+// Returns the value from a line such as "title: Holy Week".
+fn setting(line: Str, name: Str) -> Str? {
+  (before, after) = line.cut(':')
+  if unicode.trim(before).equals_no_case_ascii(name) { unicode.trim(try after) } else { none }
+}
+
+fn bracketed(line: Str) -> Str? {
+  rest = try line.strip_prefix("[")
+  unicode.trim(try rest.strip_suffix("]"))
+}

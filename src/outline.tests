@@ -1,0 +1,50 @@
+fn episodes(lines: Str) -> List<Episode> { parse("[Mark]\n{lines}").books[0].episodes }
+
+test "reads a title, books and episodes" {
+  outline = parse("""
+    # For the third Sunday
+    Title: By the lake
+
+    [ Mark ]
+    4:1-9   | The sower         | Sower
+    4:26-29 | The growing seed
+    [Luke]
+    8:4–8   |                   | sower
+    """)
+
+  expect outline.title == "By the lake"
+  expect outline.books.map(book => book.name) == ["Mark", "Luke"]
+  expect outline.books[0].episodes == [
+    Episode { reference: "4:1-9", title: "The sower", tag: "sower" },
+    Episode { reference: "4:26-29", title: "The growing seed" },
+  ]
+  expect outline.books[1].episodes == [Episode { reference: "8:4–8", tag: "sower" }]
+}
+
+test "reads a file from Windows" {
+  expect parse("\u{feff}[Mark]\r\n1:1 | Start | a\r\n") == parse("[Mark]\n1:1 | Start | a")
+}
+
+test "a blank tag is no tag, so that it joins nothing" {
+  expect episodes("1:1 | Start |  ")[0].tag is none
+}
+
+test "a reference may look like any other kind of line" {
+  reference = each("#12", "[16:9-20]", "Title: 3", "1:1,  4; <2> & \"5\"")
+  expect episodes("{reference} | Words") == [Episode { reference, title: "Words" }]
+}
+
+test "an episode can be commented out" { expect episodes("# 1 | Out\n#note\n2 | In").size == 1 }
+
+expect parse("") fails Mistake { line: 1, problem: :no_books }
+expect parse(concat(["[A]\n", [u8(255)]])) fails Mistake { line: 2, problem: :not_utf8 }
+expect parse("[A]\n1\u{1} | a") fails Mistake { line: 2, problem: :control_character }
+expect parse("[A]\n1:1 No bar") fails Mistake { line: 2, problem: :unknown_line }
+expect parse("title: a\ntitle: b") fails Mistake { line: 2, problem: :second_title }
+expect parse("[ ]") fails Mistake { line: 1, problem: :blank_name }
+expect parse("[A]\n1 | a\n[a]") fails Mistake { line: 3, problem: :repeated_book }
+expect parse("[A]\n\n[B]\n1 | a") fails Mistake { line: 1, problem: :empty_book }
+expect parse("[A]\n1 | a\n[B]\n") fails Mistake { line: 3, problem: :empty_book }
+expect parse("1 | a") fails Mistake { line: 1, problem: :no_book_yet }
+expect parse("[A]\n | a") fails Mistake { line: 2, problem: :blank_reference }
+expect parse("[A]\n1 | a | b | c") fails Mistake { line: 2, problem: :too_many_fields }

@@ -1,0 +1,12 @@
+// What a teacher supplies: several tellings of a story, each with its episodes in order.
+import unicode
+
+// Episodes with the same tag are parallel. A tag is kept in the form that `key` gives.
+pub data Episode { reference: Text, title: Text = "", tag: Text? = none }
+
+pub data Book { name: Text, episodes: List<Episode> }
+
+// Returns the form in which typed names are compared, which ignores case and extra spaces.
+pub fn key(name: Str) -> Text { unicode.name_key(unicode.words(name).join(" ")) }
+
+expect key(" The  STORM ") == "the storm"
