@@ -1,8 +1,10 @@
-// The command: reads a teacher's outline, and lists its books.
+// The command: reads a teacher's outline, and prints the handout.
 import cli
 import io
 import system
+import ./handout
 import ./outline
+import ./page
 
 // Draws several tellings of a story side by side, with ribbons between their parallel episodes.
 data Options {
@@ -23,7 +25,8 @@ fn read_outline(file: Path?) -> outline.Outline {
 
 fn run(options: Options) {
   typed = read_outline(options.file.path())
-  output = typed.books.map(book => "{book.name}: {book.episodes.size}\n").join("")
+  rows = typed.books.map(book => List.filled_by(book.episodes.size, index => index))
+  output = handout.draw(typed.title else "Parallel stories", page.lay_out(typed.books, rows))
   io.with_stdout(add => add(output)) catch e { fail Failure.write_failed("{e}") }
 }
 

@@ -18,8 +18,18 @@ fn with_tool(scene: fn()) {
 
 test "reads a file or standard input" with scenarios {
   with_tool(() => {
-    expect run_command("lake") == CommandResult { stdout: "Matthew: 2\nMark: 3\n" }
+    run = run_command("lake")
+    expect run.exit_code == 0 and run.stderr == ""
+    expect run.stdout.starts_with("<svg ") and run.stdout.ends_with("</svg>\n")
+    expect run.stdout.contains(">By the lake</text>") and run.stdout.contains(">4:26-29</text>")
     expect run_command("-", input: lake) == run_command("lake")
+  })
+}
+
+test "typed text can't become markup" with scenarios {
+  with_tool(() => {
+    svg = run_command("-", input: "title: <b>\n[<b>]\n1 & <b> | <b>").stdout
+    expect svg.contains(">1 &amp; &lt;b&gt;</text>") and not svg.contains("<b>")
   })
 }
 

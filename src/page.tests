@@ -1,0 +1,17 @@
+fn book_of(reference: Str, title: Str) -> Book {
+  Book { name: "Mark", episodes: [Episode { reference, title }] }
+}
+
+test "a long title makes its whole row taller" {
+  page = lay_out([book_of("1", "Short"), book_of("1", "Many words ".repeat(9))], [[0], [0]])
+  [short, long] = page.columns.map(column => column.cards[0]) else panic("there are two books")
+  expect long.title_lines.size > 2
+  expect short.height == long.height and long.height > 15 * long.title_lines.size
+}
+
+test "a reference or a word that can't be wrapped makes its column wider" {
+  long = "5:1-12;".repeat(12)
+  page = lay_out([each(book_of(long, ""), book_of("1", long)), book_of("1", "")], [[0], [0]])
+  expect page.columns[0].width > Face.body.width(long)
+  expect page.columns[0].right() < page.columns[1].left
+}
