@@ -2,43 +2,142 @@
 import markup
 import ./lettering { Face }
 import ./page { Card, Column, Page, card_padding, panel_padding }
+import ./ribbons { Ribbon }
+import ./story { Book, Place }
 
 const margin = 32
 const name_height = 42  // the part of a column that's above its first row
 const ink = "#22282f"
+const level_color = "#b4cbe0"
 
-pub fn draw(title: Str, chart: Page) -> Text {
-  width = max(chart.width, Face.heading.width(title)) + 2 * margin
-  heading = label(:heading, margin, margin, title)
+// Curved ribbons take these in turn, so that the eye can follow one where they cross.
+const curve_colors: List<Text> = ["#c8553d", "#7b5ea7", "#23867f", "#c2518d", "#8a6a3b", "#3565b0"]
+
+table CardStyle | fill: Str | stroke: Str | stroke_width: Int | dashes: Str {
+  parallel      | "#fff"    | "#6f8aa3"   | 1                 | "none"
+  unique        | "#e6f2dc" | "#5c8447"   | 1                 | "4 3"
+}
+
+// `books` and the chart's columns are in the same order.
+pub data Handout { title: Text, books: List<Book>, ribbons: List<Ribbon>, chart: Page }
+
+// A ribbon as it's drawn.
+data Strand { ribbon: Ribbon, is_level: Bool, color: Text }
+
+pub fn draw(handout: Handout) -> Text {
+  width = max(handout.chart.width, Face.heading.width(handout.title)) + 2 * margin
+  heading = label(:heading, margin, margin, handout.title)
   chart_top = margin + Face.heading.line_height + 16 + name_height
-  height = chart_top + chart.height + margin
-  columns = chart.columns.map(column => draw_column(column, chart.height))
+  height = chart_top + handout.chart.height + margin
 
   svg: Html = """
     <svg xmlns="http://www.w3.org/2000/svg" viewBox="0 0 {width} {height}" font-family="Arial, Helvetica, 'Liberation Sans', sans-serif" fill="{ink}">
-    <title>{title}</title>
+    <title>{handout.title}</title>
     <rect width="{width}" height="{height}" fill="#fff"/>
     {heading}<g transform="translate({margin} {chart_top})">
-    {columns}</g>
+    {draw_chart(handout)}</g>
     </svg>
 
     """
   svg.xml()
 }
 
-fn draw_column(column: Column, height: Int) -> Html {
-  name = label(:book, column.left + panel_padding + card_padding, 10 - name_height, column.name)
-  cards = column.cards.map(card => draw_card(column, card))
+// The order of these layers is what puts a ribbon behind the books that it passes. Each column's
+// panel veils every ribbon, and only a ribbon's two ends are drawn again over the panels.
+fn draw_chart(handout: Handout) -> Html {
+  chart = handout.chart
+  strands = handout.strands()
+  paths = strands.map(strand => draw_ribbon(chart, strand))
+  panels = chart.columns.map(column => draw_panel(column, chart.height))
+  ends = strands.map(strand => draw_ends(chart, strand))
+  "{paths}{panels}{ends}{draw_books(handout)}"
+}
+
+// Returns the ribbons from back to front.
+fn Handout.strands(self) -> List<Strand> {
+  var strands = List<Strand>(), turns = Map<Text?, Int>()
+  for ribbon in @ribbons {
+    is_level = @chart.card(ribbon.from).top == @chart.card(ribbon.to).top
+    var color: Text = level_color
+    if not is_level {
+      tag = @books[ribbon.from.book].episodes[ribbon.from.index].tag
+      next_turn = turns.size
+      color = curve_colors[turns.get_or_insert(tag, next_turn) % curve_colors.size]
+    }
+
+    strands.push(Strand { ribbon, is_level, color })
+  }
+
+  strands.sorted_by(strand => not strand.is_level)
+}
+
+fn Strand.thickness(self) -> Int {
+  if @is_level { 20 } else { 9 }
+}
+
+// Where a ribbon leaves one column's panel, and where it enters the other's.
+data Span { x1: Int, y1: Int, x2: Int, y2: Int }
+
+fn span_of(chart: Page, ribbon: Ribbon) -> Span {
+  (from, to) = (chart.card(ribbon.from), chart.card(ribbon.to))
+  Span {
+    x1: chart.columns[ribbon.from.book].right(),
+    y1: from.top + from.height / 2,
+    x2: chart.columns[ribbon.to.book].left,
+    y2: to.top + to.height / 2,
+  }
+}
+
+fn draw_ribbon(chart: Page, strand: Strand) -> Html {
+  Span { x1, y1, x2, y2 } = span_of(chart, strand.ribbon)
+  middle = (x1 + x2) / 2
+  path = "M{x1} {y1} C{middle} {y1} {middle} {y2} {x2} {y2}"
+
+  // A white edge shows which of two ribbons is on top.
   """
-    <g class="book">
-    <rect x="{column.left}" y="{-name_height}" width="{column.width}" height="{height + name_height + 2}" rx="8" fill="#efece5"/>
-    {name}{cards}</g>
+    <path d="{path}" fill="none" stroke="#fff" stroke-width="{strand.thickness() + 3}"/>
+    <path class="ribbon" d="{path}" fill="none" stroke="{strand.color}" stroke-width="{strand.thickness()}"/>
 
     """
 }
 
-fn draw_card(column: Column, card: Card) -> Html {
+// Carries a ribbon over the panels' edges to its two cards. The extra pixel hides the seam.
+fn draw_ends(chart: Page, strand: Strand) -> Html {
+  Span { x1, y1, x2, y2 } = span_of(chart, strand.ribbon)
+  path = "M{x1 + 1} {y1} H{x1 - panel_padding} M{x2 - 1} {y2} H{x2 + panel_padding}"
+  """
+    <path class="ends" d="{path}" stroke="{strand.color}" stroke-width="{strand.thickness()}"/>
+
+    """
+}
+
+fn draw_panel(column: Column, height: Int) -> Html {
+  """
+    <rect class="panel" x="{column.left}" y="{-name_height}" width="{column.width}" height="{height + name_height + 2}" rx="8" fill="#ece8df" fill-opacity="0.72"/>
+
+    """
+}
+
+fn draw_books(handout: Handout) -> List<Html> {
+  joined = Set.of(handout.ribbons.flat_map(ribbon => [ribbon.from, ribbon.to]))
+  var books = List<Html>()
+  for book, column in handout.chart.columns {
+    name = label(:book, column.left + panel_padding + card_padding, 10 - name_height, column.name)
+    var cards = List<Html>()
+    for index, card in column.cards {
+      style: CardStyle = if joined.has(Place { book, index }) { :parallel } else { :unique }
+      cards.push(draw_card(column, card, style))
+    }
+
+    books.push("<g class=\"book\">\n{name}{cards}</g>\n")
+  }
+
+  books
+}
+
+fn draw_card(column: Column, card: Card, style: CardStyle) -> Html {
   left = column.left + panel_padding
+  frame = draw_frame(style, left, card.top, column.width - 2 * panel_padding, card.height)
   var top = card.top + card_padding
   var lines: List<Html> = [label(:reference, left + card_padding, top, card.reference)]
   top += Face.reference.line_height
@@ -47,10 +146,12 @@ fn draw_card(column: Column, card: Card) -> Html {
     top += Face.body.line_height
   }
 
+  "<g class=\"episode {style.name}\">\n{frame}{lines}</g>\n"
+}
+
+fn draw_frame(style: CardStyle, left: Int, top: Int, width: Int, height: Int) -> Html {
   """
-    <g class="episode">
-    <rect x="{left}" y="{card.top}" width="{column.width - 2 * panel_padding}" height="{card.height}" rx="5" fill="#fff" stroke="#8a8f96"/>
-    {lines}</g>
+    <rect x="{left}" y="{top}" width="{width}" height="{height}" rx="4" fill="{style.fill}" stroke="{style.stroke}" stroke-width="{style.stroke_width}" stroke-dasharray="{style.dashes}"/>
 
     """
 }

@@ -5,6 +5,7 @@ import system
 import ./handout
 import ./outline
 import ./page
+import ./ribbons
 
 // Draws several tellings of a story side by side, with ribbons between their parallel episodes.
 data Options {
@@ -26,7 +27,13 @@ fn read_outline(file: Path?) -> outline.Outline {
 fn run(options: Options) {
   typed = read_outline(options.file.path())
   rows = typed.books.map(book => List.filled_by(book.episodes.size, index => index))
-  output = handout.draw(typed.title else "Parallel stories", page.lay_out(typed.books, rows))
+  output = handout.draw(handout.Handout {
+    title: typed.title else "Parallel stories",
+    books: typed.books,
+    ribbons: ribbons.find(typed.books),
+    chart: page.lay_out(typed.books, rows),
+  })
+
   io.with_stdout(add => add(output)) catch e { fail Failure.write_failed("{e}") }
 }
 

@@ -26,6 +26,15 @@ test "reads a file or standard input" with scenarios {
   })
 }
 
+test "draws ribbons behind the books, and marks the episodes that have none" with scenarios {
+  with_tool(() => {
+    (behind, some(in_front)) =
+      run_command("lake").stdout.cut_text("class=\"panel\"") else panic("there are panels")
+    expect behind.count("class=\"ribbon\"") == 2 and in_front.count("class=\"ribbon\"") == 0
+    expect in_front.count("episode parallel") == 4 and in_front.count("episode unique") == 1
+  })
+}
+
 test "typed text can't become markup" with scenarios {
   with_tool(() => {
     svg = run_command("-", input: "title: <b>\n[<b>]\n1 & <b> | <b>").stdout

@@ -1,6 +1,6 @@
 // Works out where each column and card goes, in pixels. Tops are measured from the first row.
 import ./lettering { Face }
-import ./story { Book, Episode }
+import ./story { Book, Episode, Place }
 
 pub const card_padding = 7    // between a card's edge and its text
 pub const panel_padding = 10  // between a column's edge and its cards
@@ -16,6 +16,8 @@ pub data Column { name: Text, left: Int, width: Int, cards: List<Card> }
 pub data Page { columns: List<Column>, width: Int, height: Int }
 
 pub fn Column.right(self) -> Int { @left + @width }
+
+pub fn Page.card(self, place: Place) -> read Card { @columns[place.book].cards[place.index] }
 
 // `rows[book][index]` is the row that an episode goes in. Cards in one row have the same height.
 pub fn lay_out(books: [Book], rows: [List<Int>]) -> Page {

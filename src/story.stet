@@ -6,6 +6,9 @@ pub data Episode { reference: Text, title: Text = "", tag: Text? = none }
 
 pub data Book { name: Text, episodes: List<Episode> }
 
+// Which episode of which book, counting from 0.
+pub data Place { book: Size, index: Size }
+
 // Returns the form in which typed names are compared, which ignores case and extra spaces.
 pub fn key(name: Str) -> Text { unicode.name_key(unicode.words(name).join(" ")) }
 

@@ -1,0 +1,18 @@
+// Short ways to write books in tests.
+import ./story { Book, Episode }
+
+// Each word is a book, and each letter is an episode with that tag. A dot has no tag.
+pub fn books_of(words: Str) -> List<Book> {
+  var books = List<Book>()
+  for word in words.words() {
+    var episodes = List<Episode>()
+    for index, letter in word.char_list() {
+      tag: Text? = if letter == '.' { none } else { "{letter}" }
+      episodes.push(Episode { reference: "{books.size}:{index}", title: "An episode", tag })
+    }
+
+    books.push(Book { name: word, episodes })
+  }
+
+  books
+}
