@@ -6,6 +6,7 @@ import ./handout
 import ./outline
 import ./page
 import ./ribbons
+import ./rows
 
 // Draws several tellings of a story side by side, with ribbons between their parallel episodes.
 data Options {
@@ -26,12 +27,12 @@ fn read_outline(file: Path?) -> outline.Outline {
 
 fn run(options: Options) {
   typed = read_outline(options.file.path())
-  rows = typed.books.map(book => List.filled_by(book.episodes.size, index => index))
+  found = ribbons.find(typed.books)
   output = handout.draw(handout.Handout {
     title: typed.title else "Parallel stories",
     books: typed.books,
-    ribbons: ribbons.find(typed.books),
-    chart: page.lay_out(typed.books, rows),
+    ribbons: found,
+    chart: page.lay_out(typed.books, rows.assign(typed.books, found)),
   })
 
   io.with_stdout(add => add(output)) catch e { fail Failure.write_failed("{e}") }

@@ -6,7 +6,7 @@ pub const card_padding = 7    // between a card's edge and its text
 pub const panel_padding = 10  // between a column's edge and its cards
 const usual_text_width = 160
 const row_gap = 8
-const gutter = 90
+const gutter = 120
 
 pub data Card { top: Int, height: Int, reference: Text, title_lines: List<Text> }
 

@@ -16,3 +16,16 @@ pub fn books_of(words: Str) -> List<Book> {
 
   books
 }
+
+// There are few tags, so that generated books have parallels, doublets and disagreements.
+pub type Letter = a | b | c | d | e | f | g | untagged
+
+pub fn generated_books(drawn: [List<Letter>]) -> List<Book> {
+  words = drawn.first_items(6).map(letters => {
+    letters.first_items(12)
+      .map(letter => if letter is :untagged { "." } else { letter.name })
+      .join("")
+  })
+
+  books_of(words.join(" "))
+}
