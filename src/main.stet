@@ -2,6 +2,7 @@
 import cli
 import io
 import system
+import ./columns
 import ./handout
 import ./outline
 import ./page
@@ -11,6 +12,7 @@ import ./rows
 // Draws several tellings of a story side by side, with ribbons between their parallel episodes.
 data Options {
   file: cli.FileOrDash,  // the books and their episodes, or - for standard input
+  keep_order: Bool,      // put the columns in the order that the books were typed
 }
 
 Options is cli.Cli { file as "OUTLINE" }
@@ -27,12 +29,13 @@ fn read_outline(file: Path?) -> outline.Outline {
 
 fn run(options: Options) {
   typed = read_outline(options.file.path())
-  found = ribbons.find(typed.books)
+  books = if options.keep_order { typed.books } else { columns.arrange(typed.books) }
+  found = ribbons.find(books)
   output = handout.draw(handout.Handout {
     title: typed.title else "Parallel stories",
-    books: typed.books,
+    books: books,
     ribbons: found,
-    chart: page.lay_out(typed.books, rows.assign(typed.books, found)),
+    chart: page.lay_out(books, rows.assign(books, found)),
   })
 
   io.with_stdout(add => add(output)) catch e { fail Failure.write_failed("{e}") }

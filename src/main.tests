@@ -35,6 +35,18 @@ test "draws ribbons behind the books, and marks the episodes that have none" wit
   })
 }
 
+fn is_before(svg: Str, first: Str, second: Str) -> Bool {
+  svg.cut_text(">{first}</text>").1 is some(rest) and rest.contains(">{second}</text>")
+}
+
+test "chooses the column order, unless it's told to keep it" with scenarios {
+  input = "[A]\n1 | | x\n[B]\n1 | | y\n[C]\n1 | | x\n2 | | y"
+  with_tool(() => {
+    expect is_before(run_command("-", input: input).stdout, "C", "B")
+    expect is_before(run_command("- --keep-order", input: input).stdout, "B", "C")
+  })
+}
+
 test "typed text can't become markup" with scenarios {
   with_tool(() => {
     svg = run_command("-", input: "title: <b>\n[<b>]\n1 & <b> | <b>").stdout
