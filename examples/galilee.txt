@@ -1,5 +1,6 @@
 # Each episode is: reference | title | tag. Episodes with the same tag are parallel.
 title: From the Jordan to the mountain
+lesson: storm
 
 [Matthew]
 3:13-17  | The baptism of Jesus            | baptism

@@ -1,5 +1,8 @@
 // Draws the handout as SVG.
 import markup
+import ./drawing { CardStyle, frame, ink, label }
+import ./header
+import ./lesson { Lesson }
 import ./lettering { Face }
 import ./page { Card, Column, Page, card_padding, panel_padding }
 import ./ribbons { Ribbon }
@@ -7,34 +10,44 @@ import ./story { Book, Place }
 
 const margin = 32
 const name_height = 42  // the part of a column that's above its first row
-const ink = "#22282f"
+const narrowest = 560   // leaves room for the header above one or two books
+const lesson_color = "#f2b705"
 const level_color = "#b4cbe0"
 
 // Curved ribbons take these in turn, so that the eye can follow one where they cross.
 const curve_colors: List<Text> = ["#c8553d", "#7b5ea7", "#23867f", "#c2518d", "#8a6a3b", "#3565b0"]
 
-table CardStyle | fill: Str | stroke: Str | stroke_width: Int | dashes: Str {
-  parallel      | "#fff"    | "#6f8aa3"   | 1                 | "none"
-  unique        | "#e6f2dc" | "#5c8447"   | 1                 | "4 3"
+// `books` and the chart's columns are in the same order.
+pub data Handout {
+  title: Text,
+  books: List<Book>,
+  ribbons: List<Ribbon>,
+  lesson: Lesson,
+  chart: Page,
 }
 
-// `books` and the chart's columns are in the same order.
-pub data Handout { title: Text, books: List<Book>, ribbons: List<Ribbon>, chart: Page }
-
 // A ribbon as it's drawn.
-data Strand { ribbon: Ribbon, is_level: Bool, color: Text }
+data Strand { ribbon: Ribbon, is_level: Bool, is_lesson: Bool, color: Text }
 
 pub fn draw(handout: Handout) -> Text {
-  width = max(handout.chart.width, Face.heading.width(handout.title)) + 2 * margin
-  heading = label(:heading, margin, margin, handout.title)
-  chart_top = margin + Face.heading.line_height + 16 + name_height
+  top = header.draw(
+    handout.title,
+    handout.books,
+    handout.lesson,
+    max(handout.chart.width, narrowest),
+  )
+  width = top.width + 2 * margin
+  chart_left = (width - handout.chart.width) / 2
+  chart_top = margin + top.height + name_height
   height = chart_top + handout.chart.height + margin
 
   svg: Html = """
     <svg xmlns="http://www.w3.org/2000/svg" viewBox="0 0 {width} {height}" font-family="Arial, Helvetica, 'Liberation Sans', sans-serif" fill="{ink}">
     <title>{handout.title}</title>
     <rect width="{width}" height="{height}" fill="#fff"/>
-    {heading}<g transform="translate({margin} {chart_top})">
+    <g class="header" transform="translate({margin} {margin})">
+    {top.parts}</g>
+    <g class="chart" transform="translate({chart_left} {chart_top})">
     {draw_chart(handout)}</g>
     </svg>
 
@@ -58,21 +71,24 @@ fn Handout.strands(self) -> List<Strand> {
   var strands = List<Strand>(), turns = Map<Text?, Int>()
   for ribbon in @ribbons {
     is_level = @chart.card(ribbon.from).top == @chart.card(ribbon.to).top
+    is_lesson = @lesson.places.has(ribbon.from)
     var color: Text = level_color
-    if not is_level {
-      tag = @books[ribbon.from.book].episodes[ribbon.from.index].tag
+    if is_lesson {
+      color = lesson_color
+    } else if not is_level {
+      tag = story.episode(@books, ribbon.from).tag
       next_turn = turns.size
       color = curve_colors[turns.get_or_insert(tag, next_turn) % curve_colors.size]
     }
 
-    strands.push(Strand { ribbon, is_level, color })
+    strands.push(Strand { ribbon, is_level, is_lesson, color })
   }
 
-  strands.sorted_by(strand => not strand.is_level)
+  strands.sorted_by(strand => (not strand.is_level, strand.is_lesson))
 }
 
 fn Strand.thickness(self) -> Int {
-  if @is_level { 20 } else { 9 }
+  if @is_level { 20 } else if @is_lesson { 14 } else { 9 }
 }
 
 // Where a ribbon leaves one column's panel, and where it enters the other's.
@@ -125,7 +141,8 @@ fn draw_books(handout: Handout) -> List<Html> {
     name = label(:book, column.left + panel_padding + card_padding, 10 - name_height, column.name)
     var cards = List<Html>()
     for index, card in column.cards {
-      style: CardStyle = if joined.has(Place { book, index }) { :parallel } else { :unique }
+      place = Place { book, index }
+      style = card_style(joined.has(place), handout.lesson.places.has(place))
       cards.push(draw_card(column, card, style))
     }
 
@@ -135,9 +152,16 @@ fn draw_books(handout: Handout) -> List<Html> {
   books
 }
 
+table card_style(is_joined: Bool, is_lesson: Bool) -> CardStyle {
+  true  | false => :parallel
+  false | false => :unique
+  true  | true  => :lesson
+  false | true  => :unique_lesson
+}
+
 fn draw_card(column: Column, card: Card, style: CardStyle) -> Html {
   left = column.left + panel_padding
-  frame = draw_frame(style, left, card.top, column.width - 2 * panel_padding, card.height)
+  edge = frame(style, left, card.top, column.width - 2 * panel_padding, card.height)
   var top = card.top + card_padding
   var lines: List<Html> = [label(:reference, left + card_padding, top, card.reference)]
   top += Face.reference.line_height
@@ -146,21 +170,5 @@ fn draw_card(column: Column, card: Card, style: CardStyle) -> Html {
     top += Face.body.line_height
   }
 
-  "<g class=\"episode {style.name}\">\n{frame}{lines}</g>\n"
-}
-
-fn draw_frame(style: CardStyle, left: Int, top: Int, width: Int, height: Int) -> Html {
-  """
-    <rect x="{left}" y="{top}" width="{width}" height="{height}" rx="4" fill="{style.fill}" stroke="{style.stroke}" stroke-width="{style.stroke_width}" stroke-dasharray="{style.dashes}"/>
-
-    """
-}
-
-// One line of text, with its spaces as they were typed.
-fn label(face: Face, left: Int, top: Int, text: Str) -> Html {
-  weight = if face.is_bold { 700 } else { 400 }
-  """
-    <text x="{left}" y="{top + face.size}" font-size="{face.size}" font-weight="{weight}" xml:space="preserve">{text}</text>
-
-    """
+  "<g class=\"episode {style.name}\">\n{edge}{lines}</g>\n"
 }

@@ -4,6 +4,7 @@ import io
 import system
 import ./columns
 import ./handout
+import ./lesson
 import ./outline
 import ./page
 import ./ribbons
@@ -12,10 +13,12 @@ import ./rows
 // Draws several tellings of a story side by side, with ribbons between their parallel episodes.
 data Options {
   file: cli.FileOrDash,  // the books and their episodes, or - for standard input
-  keep_order: Bool,      // put the columns in the order that the books were typed
+  // highlight this tag, or book and reference, in place of the outline's lesson
+  lesson: List<Text>,
+  keep_order: Bool,  // put the columns in the order that the books were typed
 }
 
-Options is cli.Cli { file as "OUTLINE" }
+Options is cli.Cli { file as "OUTLINE", lesson as "--lesson NAME" }
 
 // The ways that a run can fail. Each one holds the message for the user.
 type Failure = bad_outline(Text) | unusable_file(Text) | write_failed(Text)
@@ -30,11 +33,19 @@ fn read_outline(file: Path?) -> outline.Outline {
 fn run(options: Options) {
   typed = read_outline(options.file.path())
   books = if options.keep_order { typed.books } else { columns.arrange(typed.books) }
+  names = if options.lesson.is_empty() { typed.lesson } else { options.lesson }
+  highlighted = lesson.find(books, names) catch e {
+    fail Failure.bad_outline(
+      "the lesson \"{e.name}\" isn't a tag, or a book and its reference as typed"
+    )
+  }
+
   found = ribbons.find(books)
   output = handout.draw(handout.Handout {
     title: typed.title else "Parallel stories",
     books: books,
     ribbons: found,
+    lesson: highlighted,
     chart: page.lay_out(books, rows.assign(books, found)),
   })
 

@@ -47,6 +47,26 @@ test "chooses the column order, unless it's told to keep it" with scenarios {
   })
 }
 
+test "highlights the outline's lesson, or else the one on the command line" with scenarios {
+  input = "lesson: storm\n{lake}"
+  with_tool(() => {
+    expect not run_command("lake").stdout.contains("This week")
+
+    storm = run_command("-", input: input).stdout
+    expect storm.count("episode lesson") == 2
+    expect storm.contains(">This week’s lesson: Calming the storm<")
+    expect storm.contains(">Matthew 8:23-27 · Mark 4:35-41<")
+
+    seed = run_command("- --lesson 'Mark 4:26-29'", input: input).stdout
+    expect seed.count("episode lesson") == 0 and seed.count("episode unique_lesson") == 1
+
+    expect run_command("lake --lesson strom") == CommandResult {
+      exit_code: 1,
+      stderr: "ribbons: the lesson \"strom\" isn't a tag, or a book and its reference as typed\n",
+    }
+  })
+}
+
 test "typed text can't become markup" with scenarios {
   with_tool(() => {
     svg = run_command("-", input: "title: <b>\n[<b>]\n1 & <b> | <b>").stdout

@@ -2,7 +2,7 @@
 import unicode
 import ./story { Book, Episode }
 
-pub data Outline { title: Text? = none, books: List<Book> = [] }
+pub data Outline { title: Text? = none, lesson: List<Text> = [], books: List<Book> = [] }
 
 pub table Problem   | message: Str {
   not_utf8          | "this isn't UTF-8 text, so save the file as plain text in UTF-8"
@@ -46,6 +46,8 @@ fn Reader.read_line(edit self, bytes: [u8]) {
   } else if setting(line, "title") is some(title) {
     if @outline.title is not none { fail @mistake(:second_title) }
     @outline.title = title
+  } else if setting(line, "lesson") is some(name) {
+    if not name.is_empty() { @outline.lesson.push(name) }
   } else if line.has('|') {
     fail @mistake(:no_book_yet)
   } else {

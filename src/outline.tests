@@ -21,6 +21,11 @@ test "reads a title, books and episodes" {
   expect outline.books[1].episodes == [Episode { reference: "8:4–8", tag: "sower" }]
 }
 
+test "a lesson may be named anywhere, or left blank" {
+  expect parse("lesson: storm\nlesson:\n[Mark]\n1 | a\nLesson: Mark 4:35").lesson
+    == ["storm", "Mark 4:35"]
+}
+
 test "reads a file from Windows" {
   expect parse("\u{feff}[Mark]\r\n1:1 | Start | a\r\n") == parse("[Mark]\n1:1 | Start | a")
 }

@@ -9,6 +9,10 @@ pub data Book { name: Text, episodes: List<Episode> }
 // Which episode of which book, counting from 0.
 pub data Place { book: Size, index: Size }
 
+pub fn episode(books: [Book], place: Place) -> read Episode {
+  books[place.book].episodes[place.index]
+}
+
 // Returns the form in which typed names are compared, which ignores case and extra spaces.
 pub fn key(name: Str) -> Text { unicode.name_key(unicode.words(name).join(" ")) }
 

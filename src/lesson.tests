@@ -1,0 +1,21 @@
+import ./samples { books_of }
+
+// In these samples a book's name is its letters, and a reference is its position.
+fn highlighted(names: [Text]) -> Text {
+  books = books_of("ab. ba.a .c")
+  find(books, names).places.map(place => story.episode(books, place).reference).join(" ")
+}
+
+test "a tag finds every telling, and both of a doublet" {
+  expect highlighted([" A "]) == "0:0 1:1 1:3"
+}
+
+test "a reference brings its parallels" { expect highlighted(["BA.A  1:0"]) == "0:1 1:0" }
+test "a unique episode brings no others" { expect highlighted(["ab. 0:2"]) == "0:2" }
+test "a lesson may have several parts" { expect highlighted(["c", "b", "c"]) == "0:1 1:0 2:1" }
+test "there needn't be a lesson" { expect highlighted([]) == "" }
+
+test "a name that finds nothing is refused" {
+  name: Text = each("z", "", "0:0", "ab. 1:0", "An episode")
+  expect highlighted(["a", name]) fails Unknown { .. }
+}
