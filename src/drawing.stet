@@ -3,6 +3,13 @@ import markup
 import ./lettering { Face }
 
 pub const ink = "#22282f"
+pub const lesson_color = "#f2b705"
+pub const level_color = "#b4cbe0"
+
+// Curved ribbons take these in turn, so that the eye can follow one where they cross.
+pub const curve_colors: List<Text> = [
+  "#c8553d", "#7b5ea7", "#23867f", "#c2518d", "#8a6a3b", "#3565b0",
+]
 
 // The lesson has a thick edge as well as a color, so that it survives a photocopier.
 pub table CardStyle | fill: Str | stroke: Str | stroke_width: Int | dashes: Str {
@@ -15,6 +22,17 @@ pub table CardStyle | fill: Str | stroke: Str | stroke_width: Int | dashes: Str 
 pub fn frame(style: CardStyle, left: Int, top: Int, width: Int, height: Int) -> Html {
   """
     <rect x="{left}" y="{top}" width="{width}" height="{height}" rx="4" fill="{style.fill}" stroke="{style.stroke}" stroke-width="{style.stroke_width}" stroke-dasharray="{style.dashes}"/>
+
+    """
+}
+
+pub data Stroke { color: Text, thickness: Int }
+
+// It's horizontal at both ends, and so it's straight if they're level.
+pub fn curve(x1: Int, y1: Int, x2: Int, y2: Int, stroke: Stroke) -> Html {
+  middle = (x1 + x2) / 2
+  """
+    <path d="M{x1} {y1} C{middle} {y1} {middle} {y2} {x2} {y2}" fill="none" stroke="{stroke.color}" stroke-width="{stroke.thickness}"/>
 
     """
 }

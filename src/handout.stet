@@ -1,7 +1,8 @@
 // Draws the handout as SVG.
 import markup
-import ./drawing { CardStyle, frame, ink, label }
+import ./drawing { CardStyle, Stroke, curve, frame, ink, label }
 import ./header
+import ./legend
 import ./lesson { Lesson }
 import ./lettering { Face }
 import ./page { Card, Column, Page, card_padding, panel_padding }
@@ -10,12 +11,7 @@ import ./story { Book, Place }
 
 const margin = 32
 const name_height = 42  // the part of a column that's above its first row
-const narrowest = 560   // leaves room for the header above one or two books
-const lesson_color = "#f2b705"
-const level_color = "#b4cbe0"
-
-// Curved ribbons take these in turn, so that the eye can follow one where they cross.
-const curve_colors: List<Text> = ["#c8553d", "#7b5ea7", "#23867f", "#c2518d", "#8a6a3b", "#3565b0"]
+const narrowest = 560   // leaves room for the header and the legend when there are few books
 
 // `books` and the chart's columns are in the same order.
 pub data Handout {
@@ -27,7 +23,7 @@ pub data Handout {
 }
 
 // A ribbon as it's drawn.
-data Strand { ribbon: Ribbon, is_level: Bool, is_lesson: Bool, color: Text }
+data Strand { ribbon: Ribbon, is_level: Bool, is_lesson: Bool, stroke: Stroke }
 
 pub fn draw(handout: Handout) -> Text {
   top = header.draw(
@@ -39,7 +35,8 @@ pub fn draw(handout: Handout) -> Text {
   width = top.width + 2 * margin
   chart_left = (width - handout.chart.width) / 2
   chart_top = margin + top.height + name_height
-  height = chart_top + handout.chart.height + margin
+  legend_top = chart_top + handout.chart.height + 20
+  height = legend_top + legend.height + margin
 
   svg: Html = """
     <svg xmlns="http://www.w3.org/2000/svg" viewBox="0 0 {width} {height}" font-family="Arial, Helvetica, 'Liberation Sans', sans-serif" fill="{ink}">
@@ -49,6 +46,8 @@ pub fn draw(handout: Handout) -> Text {
     {top.parts}</g>
     <g class="chart" transform="translate({chart_left} {chart_top})">
     {draw_chart(handout)}</g>
+    <g class="legend" transform="translate({margin} {legend_top})">
+    {legend.draw(has_lesson: not handout.lesson.places.is_empty())}</g>
     </svg>
 
     """
@@ -72,23 +71,20 @@ fn Handout.strands(self) -> List<Strand> {
   for ribbon in @ribbons {
     is_level = @chart.card(ribbon.from).top == @chart.card(ribbon.to).top
     is_lesson = @lesson.places.has(ribbon.from)
-    var color: Text = level_color
+    var color: Text = drawing.level_color
     if is_lesson {
-      color = lesson_color
+      color = drawing.lesson_color
     } else if not is_level {
       tag = story.episode(@books, ribbon.from).tag
       next_turn = turns.size
-      color = curve_colors[turns.get_or_insert(tag, next_turn) % curve_colors.size]
+      color = drawing.curve_colors[turns.get_or_insert(tag, next_turn) % drawing.curve_colors.size]
     }
 
-    strands.push(Strand { ribbon, is_level, is_lesson, color })
+    thickness = if is_level { 20 } else if is_lesson { 14 } else { 9 }
+    strands.push(Strand { ribbon, is_level, is_lesson, stroke: Stroke { color, thickness } })
   }
 
   strands.sorted_by(strand => (not strand.is_level, strand.is_lesson))
-}
-
-fn Strand.thickness(self) -> Int {
-  if @is_level { 20 } else if @is_lesson { 14 } else { 9 }
 }
 
 // Where a ribbon leaves one column's panel, and where it enters the other's.
@@ -106,15 +102,10 @@ fn span_of(chart: Page, ribbon: Ribbon) -> Span {
 
 fn draw_ribbon(chart: Page, strand: Strand) -> Html {
   Span { x1, y1, x2, y2 } = span_of(chart, strand.ribbon)
-  middle = (x1 + x2) / 2
-  path = "M{x1} {y1} C{middle} {y1} {middle} {y2} {x2} {y2}"
 
   // A white edge shows which of two ribbons is on top.
-  """
-    <path d="{path}" fill="none" stroke="#fff" stroke-width="{strand.thickness() + 3}"/>
-    <path class="ribbon" d="{path}" fill="none" stroke="{strand.color}" stroke-width="{strand.thickness()}"/>
-
-    """
+  edge = curve(x1, y1, x2, y2, Stroke { color: "#fff", thickness: strand.stroke.thickness + 3 })
+  "<g class=\"ribbon\">\n{edge}{curve(x1, y1, x2, y2, strand.stroke)}</g>\n"
 }
 
 // Carries a ribbon over the panels' edges to its two cards. The extra pixel hides the seam.
@@ -122,7 +113,7 @@ fn draw_ends(chart: Page, strand: Strand) -> Html {
   Span { x1, y1, x2, y2 } = span_of(chart, strand.ribbon)
   path = "M{x1 + 1} {y1} H{x1 - panel_padding} M{x2 - 1} {y2} H{x2 + panel_padding}"
   """
-    <path class="ends" d="{path}" stroke="{strand.color}" stroke-width="{strand.thickness()}"/>
+    <path class="ends" d="{path}" stroke="{strand.stroke.color}" stroke-width="{strand.stroke.thickness}"/>
 
     """
 }

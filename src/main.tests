@@ -67,6 +67,14 @@ test "highlights the outline's lesson, or else the one on the command line" with
   })
 }
 
+test "the legend only mentions a lesson if there is one" with scenarios {
+  with_tool(() => {
+    plain = run_command("lake").stdout
+    expect plain.contains(">Different order<") and not plain.contains(">Lesson<")
+    expect run_command("lake --lesson storm").stdout.contains(">Lesson<")
+  })
+}
+
 test "typed text can't become markup" with scenarios {
   with_tool(() => {
     svg = run_command("-", input: "title: <b>\n[<b>]\n1 & <b> | <b>").stdout
