@@ -1,4 +1,4 @@
-// The command: reads a teacher's outline, and prints the handout.
+// The command: reads a teacher's outline, and prints or saves the handout.
 import cli
 import io
 import system
@@ -13,25 +13,43 @@ import ./rows
 // Draws several tellings of a story side by side, with ribbons between their parallel episodes.
 data Options {
   file: cli.FileOrDash,  // the books and their episodes, or - for standard input
+  out: cli.File?,        // save the SVG here, in place of printing it
   // highlight this tag, or book and reference, in place of the outline's lesson
   lesson: List<Text>,
   keep_order: Bool,  // put the columns in the order that the books were typed
 }
 
-Options is cli.Cli { file as "OUTLINE", lesson as "--lesson NAME" }
+Options is cli.Cli {
+  file as "OUTLINE", out as "-o --out FILE", lesson as "--lesson NAME"
+}
 
 // The ways that a run can fail. Each one holds the message for the user.
 type Failure = bad_outline(Text) | unusable_file(Text) | write_failed(Text)
 
-fn read_outline(file: Path?) -> outline.Outline {
-  input = io.reader_or_stdin(file).read_all() catch e { fail Failure.unusable_file("{e}") }
-  outline.parse(input) catch e {
+fn run(options: Options) {
+  // Nothing is written until the handout is ready, and the output is known not to be the outline.
+  claim before io.save_or_print(_, _) { draw returned _ and would_replace returned false }
+  claim never uses files except [files.read, io.save_or_print]
+
+  input = io.reader_or_stdin(options.file.path()).read_all() catch e {
+    fail Failure.unusable_file("{e}")
+  }
+
+  typed = outline.parse(input) catch e {
     fail Failure.bad_outline("line {e.line}: {e.problem.message}")
   }
+
+  svg = draw(typed, options)
+  out = options.out?.path()
+  is_outline = would_replace(out, input) catch e { fail Failure.write_failed("{e}") }
+  if is_outline {
+    fail Failure.unusable_file("--out names the outline, so choose another file")
+  }
+
+  io.save_or_print(out, add => add(svg)) catch e { fail Failure.write_failed("{e}") }
 }
 
-fn run(options: Options) {
-  typed = read_outline(options.file.path())
+fn draw(typed: outline.Outline, options: Options) -> Text {
   books = if options.keep_order { typed.books } else { columns.arrange(typed.books) }
   names = if options.lesson.is_empty() { typed.lesson } else { options.lesson }
   highlighted = lesson.find(books, names) catch e {
@@ -41,15 +59,22 @@ fn run(options: Options) {
   }
 
   found = ribbons.find(books)
-  output = handout.draw(handout.Handout {
+  handout.draw(handout.Handout {
     title: typed.title else "Parallel stories",
-    books: books,
+    books,
     ribbons: found,
     lesson: highlighted,
     chart: page.lay_out(books, rows.assign(books, found)),
   })
+}
 
-  io.with_stdout(add => add(output)) catch e { fail Failure.write_failed("{e}") }
+// This compares contents and not names, since the outline may have come through a pipe.
+fn would_replace(out: Path?, input: [u8]) -> Bool {
+  path = out else return false
+  io.stat(path) is some(stat)
+    and stat.kind is :file
+    and stat.size == input.size
+    and io.read(path) == input
 }
 
 // Prints the message on standard error, with any control characters escaped, and returns the code.

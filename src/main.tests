@@ -1,5 +1,5 @@
 // These tests run the real main on a simulated machine.
-import server/scenarios { CommandResult, run_command }
+import server/scenarios { CommandResult, check_all_or_nothing, read_file, run_command }
 
 const lake = """
   title: By the lake
@@ -90,4 +90,32 @@ test "says what's wrong, and prints nothing else" with scenarios {
       == CommandResult { exit_code: 2, stderr: "ribbons: \"x\": no such file or folder\n" }
     expect run_command("").exit_code == 2
   })
+}
+
+test "saves what it would print, over last week's handout" with scenarios {
+  with_tool(() => {
+    expect run_command("lake --lesson sower -o week.svg") == CommandResult {}
+    expect run_command("lake -o week.svg") == CommandResult {}
+    expect read_file("week.svg") == run_command("lake").stdout
+
+    expect run_command("lake --lesson strom -o week.svg").exit_code == 1
+    expect read_file("week.svg") == run_command("lake").stdout
+    expect run_command("lake -o nowhere/week.svg").exit_code == 3
+  })
+}
+
+test "never saves over the outline" with scenarios {
+  arguments = each("lake -o lake", "lake -o ./lake", "- -o lake")
+  with_tool(() => {
+    expect run_command(arguments, input: lake) == CommandResult {
+      exit_code: 2,
+      stderr: "ribbons: --out names the outline, so choose another file\n",
+    }
+
+    expect read_file("lake") == lake
+  })
+}
+
+test "whatever fails, a handout is saved whole or not at all" with scenarios {
+  with_tool(() => check_all_or_nothing("lake -o week.svg"))
 }

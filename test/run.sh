@@ -21,6 +21,13 @@ expect_text() {
 printf '[Mark]\n4:35-41 | Calming the storm | storm\n[Luke]\n8:22-25 | The storm | storm\n' > lake.txt
 expect_exit 0 "$PROGRAM" lake.txt
 expect_text out Mark
+mv out printed.svg
+expect_exit 0 "$PROGRAM" lake.txt -o saved.svg
+cmp printed.svg saved.svg
+
+ln -s lake.txt link.svg
+expect_exit 2 "$PROGRAM" lake.txt -o link.svg
+expect_text lake.txt '[Mark]'
 
 printf '[Mark]\n' > empty.txt
 expect_exit 1 "$PROGRAM" empty.txt
