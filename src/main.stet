@@ -9,6 +9,7 @@ import ./outline
 import ./page
 import ./ribbons
 import ./rows
+import ./story
 
 // Draws several tellings of a story side by side, with ribbons between their parallel episodes.
 data Options {
@@ -37,6 +38,11 @@ fn run(options: Options) {
 
   typed = outline.parse(input) catch e {
     fail Failure.bad_outline("line {e.line}: {e.problem.message}")
+  }
+
+  for (tag, book) in story.lone_tags(typed.books) {
+    warning = "only {book} has the tag \"{tag}\", so it joins nothing"
+    Log.line("ribbons: warning: {system.unquoted_line(warning)}")
   }
 
   svg = draw(typed, options)

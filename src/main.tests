@@ -82,6 +82,14 @@ test "typed text can't become markup" with scenarios {
   })
 }
 
+test "warns of a tag that joins nothing, and still draws" with scenarios {
+  with_tool(() => {
+    run = run_command("-", input: "[A]\n1 | | x\n2 | | strom\n3 | | strom\n[B]\n1 | | X")
+    expect run.stderr == "ribbons: warning: only A has the tag \"strom\", so it joins nothing\n"
+    expect run.exit_code == 0 and run.stdout.count("episode unique") == 2
+  })
+}
+
 test "says what's wrong, and prints nothing else" with scenarios {
   with_tool(() => {
     expect run_command("-", input: "[Mark]\n")

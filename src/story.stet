@@ -13,6 +13,23 @@ pub fn episode(books: [Book], place: Place) -> read Episode {
   books[place.book].episodes[place.index]
 }
 
+// Returns each tag that only one book uses, with that book's name. It's often a misspelling.
+pub fn lone_tags(books: [Book]) -> List<(Text, Text)> {
+  var users = Map<Text, List<Text>>()
+  for book in books {
+    for told in book.episodes {
+      if told.tag is some(tag) { users.get_or_insert(tag, []).push_unique(book.name) }
+    }
+  }
+
+  var lone = List<(Text, Text)>()
+  for tag, names in users {
+    if names is [name] { lone.push((tag, name)) }
+  }
+
+  lone
+}
+
 // Returns the form in which typed names are compared, which ignores case and extra spaces.
 pub fn key(name: Str) -> Text { unicode.name_key(unicode.words(name).join(" ")) }
 
