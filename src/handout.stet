@@ -69,7 +69,7 @@ fn draw_chart(handout: Handout) -> Html {
 fn Handout.strands(self) -> List<Strand> {
   var strands = List<Strand>(), turns = Map<Text?, Int>()
   for ribbon in @ribbons {
-    is_level = @chart.card(ribbon.from).top == @chart.card(ribbon.to).top
+    is_level = @chart.is_level(ribbon)
     is_lesson = @lesson.places.has(ribbon.from)
     var color: Text = drawing.level_color
     if is_lesson {

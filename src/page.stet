@@ -1,5 +1,7 @@
 // Works out where each column and card goes, in pixels. Tops are measured from the first row.
 import ./lettering { Face }
+import ./ribbons { Ribbon, is_in }
+import ./rows { is_rising, keeps_order }
 import ./story { Book, Episode, Place }
 
 pub const card_padding = 7    // between a card's edge and its text
@@ -19,13 +21,54 @@ pub fn Column.right(self) -> Int { @left + @width }
 
 pub fn Page.card(self, place: Place) -> read Card { @columns[place.book].cards[place.index] }
 
+pub fn Page.is_level(self, ribbon: Ribbon) -> Bool {
+  @card(ribbon.from).top == @card(ribbon.to).top
+}
+
+// There's a card for each episode, with its reference, and wholly below all the earlier ones.
+spec fn shows_in_order(cards: [Card], episodes: [Episode]) -> Bool {
+  cards.size == episodes.size and every later in 0..cards.size {
+    cards[later].reference == episodes[later].reference
+      and cards[later].height >= 0
+      and every earlier in 0..later {
+        cards[earlier].top + cards[earlier].height < cards[later].top
+      }
+  }
+}
+
+spec fn shows(columns: [Column], books: [Book]) -> Bool {
+  columns.size == books.size and every at in 0..books.size {
+    columns[at].name == books[at].name and shows_in_order(columns[at].cards, books[at].episodes)
+  }
+}
+
+// Two books have both matches, and one has `first` earlier while the other doesn't.
+spec fn disagree(books: [Book], first: Ribbon, second: Ribbon) -> Bool {
+  is_in(books, first.from)
+    and is_in(books, first.to)
+    and is_in(books, second.from)
+    and is_in(books, second.to)
+    and first.from.book == second.from.book
+    and first.to.book == second.to.book
+    and first.from.index < second.from.index
+    and first.to.index >= second.to.index
+}
+
 // `rows[book][index]` is the row that an episode goes in. Cards in one row have the same height.
 pub fn lay_out(books: [Book], rows: [List<Int>]) -> Page {
+  proved require keeps_order(books, rows)
+  claim shows(result.columns, books)
+  claim every first: Ribbon, second: Ribbon {
+    if disagree(books, first, second) { not (result.is_level(first) and result.is_level(second)) }
+  }
+
   text_widths = books.map(book => text_width(book))
   tops = row_tops(row_heights(books, rows, text_widths))
 
   var columns = List<Column>()
   for at, book in books {
+    invariant shows(columns, books[..at])
+
     left = if columns.last() is some(previous) { previous.right() + gutter } else { 0 }
     width = text_widths[at] + 2 * (card_padding + panel_padding)
     cards = cards_of(book.episodes, rows[at], tops, text_widths[at])
@@ -61,16 +104,40 @@ fn row_heights(books: [Book], rows: [List<Int>], text_widths: [Int]) -> List<Siz
   heights
 }
 
+spec fn is_spaced(tops: [Int]) -> Bool {
+  every later in 0..tops.size {
+    every earlier in 0..later { tops[earlier] + row_gap <= tops[later] }
+  }
+}
+
 // Returns the top of each row, and then the end of the last one.
 fn row_tops(heights: [Size]) -> List<Int> {
+  claim is_spaced(result)
+
   var tops: List<Int> = [0]
-  for row, height in heights { tops.push(tops[row] + height + row_gap) }
+  for row, height in heights {
+    invariant tops.size == row + 1 and is_spaced(tops)
+
+    tops.push(tops[row] + height + row_gap)
+  }
+
   tops
 }
 
 fn cards_of(episodes: [Episode], rows: [Int], tops: [Int], width: Int) -> List<Card> {
+  proved require rows.size == episodes.size and is_rising(rows) and is_spaced(tops)
+  claim shows_in_order(result, episodes)
+
   var cards = List<Card>()
   for index, episode in episodes {
+    invariant cards.size == index
+    invariant every at in 0..index {
+      rows[at] + 1 < tops.size
+        and cards[at].reference == episodes[at].reference
+        and cards[at].top == tops[rows[at]]
+        and cards[at].top + cards[at].height + row_gap == tops[rows[at] + 1]
+    }
+
     row = rows[index]
     cards.push(Card {
       top: tops[row],
