@@ -1,0 +1,141 @@
+#!/usr/bin/env python3
+# Gives the built program many outlines, and checks the rules in NOTES.md against the SVG alone,
+# going by the coordinates of its shapes as a reader would.
+import os
+import random
+import re
+import subprocess
+import xml.etree.ElementTree as tree
+from collections import namedtuple
+
+Episode = namedtuple("Episode", "reference title tag")
+Card = namedtuple("Card", "column episode left right top bottom is_gold is_dashed")
+SVG = "{http://www.w3.org/2000/svg}"
+
+
+def draw(books, lesson):
+    lines = [f"lesson: {lesson}"]
+    for name, episodes in books.items():
+        lines += [f"[{name}]"] + [" | ".join(episode) for episode in episodes]
+    run = subprocess.run(
+        [os.environ["PROGRAM"], "-"], input="\n".join(lines).encode(), capture_output=True
+    )
+    assert run.returncode == 0, run.stderr
+    return tree.fromstring(run.stdout)
+
+
+def of_class(parent, name):
+    return [child for child in parent if name in child.get("class", "").split()]
+
+
+def numbers(path):
+    return [int(number) for number in re.findall(r"-?\d+", path.get("d"))]
+
+
+# Returns the cards, after checking that they show each episode once, in its book's order.
+def read_cards(chart, books):
+    groups = of_class(chart, "book")
+    names = [group.find(SVG + "text").text for group in groups]
+    assert sorted(names) == sorted(books)
+
+    cards = []
+    for column, (name, group) in enumerate(zip(names, groups)):
+        drawn = of_class(group, "episode")
+        assert len(drawn) == len(books[name])
+        for episode, (frame, reference, *title) in zip(books[name], drawn):
+            assert reference.text == episode.reference
+            assert " ".join(line.text for line in title) == episode.title
+            x, y, width, height = (int(frame.get(key)) for key in ("x", "y", "width", "height"))
+            assert all(y < int(line.get("y")) < y + height for line in [reference, *title])
+            if cards:
+                assert y > cards[-1].bottom if cards[-1].column == column else x > cards[-1].right
+            looks = frame.get("fill") == "#ffe58a", frame.get("stroke-dasharray") != "none"
+            cards.append(Card(column, episode, x, x + width, y, y + height, *looks))
+    return cards
+
+
+# Returns the two cards that each ribbon touches.
+def read_joins(chart, cards):
+    layers = [child.get("class") for child in chart]
+    assert layers == sorted(layers, key=["ribbon", "panel", "ends", "book"].index)
+
+    by_right = {(card.right, (card.top + card.bottom) // 2): card for card in cards}
+    by_left = {(card.left, (card.top + card.bottom) // 2): card for card in cards}
+    ribbons, all_ends = of_class(chart, "ribbon"), of_class(chart, "ends")
+    assert len(ribbons) == len(all_ends)
+
+    joins = []
+    for ribbon, ends in zip(ribbons, all_ends):
+        x1, y1, *_, x2, y2 = numbers(ribbon[-1])
+        outer1, end_y1, inner1, outer2, end_y2, inner2 = numbers(ends)
+        assert (y1, y2) == (end_y1, end_y2) and inner1 < x1 <= outer1 and outer2 <= x2 < inner2
+        joins.append((by_right[inner1, y1], by_left[inner2, y2]))
+    return joins
+
+
+def parallels(cards):
+    by_tag = {}
+    for card in cards:
+        if card.episode.tag:
+            by_tag.setdefault(card.episode.tag, []).append(card)
+    for group in by_tag.values():
+        columns = sorted({card.column for card in group})
+        neighbors = set(zip(columns, columns[1:]))
+        yield from ((a, b) for a in group for b in group if (a.column, b.column) in neighbors)
+
+
+def check(books, lesson):
+    [chart] = of_class(draw(books, lesson), "chart")
+    cards = read_cards(chart, books)
+    joins = read_joins(chart, cards)
+    assert sorted(joins) == sorted(parallels(cards))
+
+    joined = {card for join in joins for card in join}
+    for card in cards:
+        assert card.is_gold == (lesson != "" and card.episode.tag == lesson)
+        assert card.is_dashed == (card not in joined)
+
+    # The cards are in order, so level ribbons can't disagree. They mustn't hide behind a card.
+    occupied = {(card.column, card.top) for card in cards}
+    level = [(a, b) for a, b in joins if a.top == b.top]
+    for a, b in level:
+        assert not any((passed, a.top) in occupied for passed in range(a.column + 1, b.column))
+    return len(level)
+
+
+def small_outline(rng):
+    references = ["1:1-5", "2:3–9,  12", "<3> & \"4\"", "#7", "[16:9-20]", "十二章"]
+    titles = ["", "The same title", "A title that's long enough to take up three lines of its card"]
+    tags = [*"abcdefghij", "", ""]
+    return {
+        f"Book {number}": [
+            Episode(rng.choice(references), rng.choice(titles), rng.choice(tags))
+            for _ in range(rng.randint(1, 10))
+        ]
+        for number in range(rng.choice([1, 2, 3, 4, 4, 5, 10]))
+    }
+
+
+# Each book tells most of one story, and moves about one episode in ten.
+def large_outline(rng, book_count, story_size):
+    books = {}
+    for number in range(book_count):
+        told = [event for event in range(story_size) if rng.random() < 0.8]
+        told.sort(key=lambda event: rng.uniform(0, story_size) if rng.random() < 0.1 else event)
+        books[f"Book {number}"] = [
+            Episode(f"{at + 1}", f"Event {event}", f"{event}") for at, event in enumerate(told)
+        ]
+    return books
+
+
+for seed in range(300):
+    print("seed", seed)
+    rng = random.Random(seed)
+    books = small_outline(rng)
+    check(books, rng.choice(books["Book 0"]).tag)
+
+# Both are far larger than the four Gospels taken verse by verse.
+for book_count, story_size in [(4, 5000), (66, 200)]:
+    books = large_outline(random.Random(1), book_count, story_size)
+    level_count = check(books, books["Book 0"][0].tag)
+    assert level_count > 0.5 * (book_count - 1) * story_size, level_count
