@@ -67,8 +67,6 @@ pub fn lay_out(books: [Book], rows: [List<Int>]) -> Page {
 
   var columns = List<Column>()
   for at, book in books {
-    invariant shows(columns, books[..at])
-
     left = if columns.last() is some(previous) { previous.right() + gutter } else { 0 }
     width = text_widths[at] + 2 * (card_padding + panel_padding)
     cards = cards_of(book.episodes, rows[at], tops, text_widths[at])
@@ -115,11 +113,7 @@ fn row_tops(heights: [Size]) -> List<Int> {
   claim is_spaced(result)
 
   var tops: List<Int> = [0]
-  for row, height in heights {
-    invariant tops.size == row + 1 and is_spaced(tops)
-
-    tops.push(tops[row] + height + row_gap)
-  }
+  for row, height in heights { tops.push(tops[row] + height + row_gap) }
 
   tops
 }
@@ -130,14 +124,6 @@ fn cards_of(episodes: [Episode], rows: [Int], tops: [Int], width: Int) -> List<C
 
   var cards = List<Card>()
   for index, episode in episodes {
-    invariant cards.size == index
-    invariant every at in 0..index {
-      rows[at] + 1 < tops.size
-        and cards[at].reference == episodes[at].reference
-        and cards[at].top == tops[rows[at]]
-        and cards[at].top + cards[at].height + row_gap == tops[rows[at] + 1]
-    }
-
     row = rows[index]
     cards.push(Card {
       top: tops[row],

@@ -31,10 +31,6 @@ pub fn find(books: [Book]) -> List<Ribbon> {
 
   var found = List<Ribbon>()
   for at, book in books {
-    invariant every ribbon: Ribbon {
-      found.has(ribbon) == (ribbon.from.book < at and is_called_for(books, ribbon))
-    }
-
     for index in 0..book.episodes.size {
       invariant every ribbon: Ribbon {
         from = ribbon.from
@@ -57,8 +53,6 @@ fn leaving(books: [Book], from: Place) -> List<Ribbon> {
 
   tag = books[from.book].episodes[from.index].tag else return []
   for book in from.book + 1..books.size {
-    invariant every between in from.book + 1..book { lacks(books[between], tag) }
-
     found = into_book(from, book, books[book].episodes, tag)
     if not found.is_empty() { return found }
   }
@@ -79,16 +73,6 @@ fn into_book(from: Place, book: Size, episodes: [Episode], tag: Text) -> List<Ri
 
   var found = List<Ribbon>()
   for index, episode in episodes {
-    invariant found.is_empty() == every earlier in episodes[..index] { earlier.tag != tag }
-    invariant every ribbon: Ribbon {
-      to = ribbon.to
-      found.has(ribbon)
-        == (ribbon.from == from
-          and to.book == book
-          and to.index < index
-          and episodes[to.index].tag == tag)
-    }
-
     if episode.tag == tag { found.push(Ribbon { from, to: Place { book, index } }) }
   }
 

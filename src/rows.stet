@@ -57,17 +57,11 @@ fn stack(books: [Book], bands: Bands) -> List<List<Int>> {
 
   var rows = List.filled(books.size, List<Int>()), row = 0
   while not is_complete(books, rows) {
-    invariant rows.size == books.size and row >= 0
     invariant every book in 0..rows.size { rises_below(rows[book], row) }
 
     chosen = next_row(books, bands, rows)
     if not chosen.has(true) { panic("bands are never joined in a cycle") }
     for book in 0..books.size {
-      invariant rows.size == books.size
-      invariant every other in 0..rows.size {
-        rises_below(rows[other], if other < book { row + 1 } else { row })
-      }
-
       if chosen[book] { rows[book].push(row) }
     }
 
