@@ -15,3 +15,23 @@
 5. A ribbon that passes a book goes behind it, and never seems to join one of its episodes.
 6. The week's lesson is highlighted in every book that tells it, and nothing else is.
 7. Saving a handout never destroys my outline.
+
+## Other rules
+- Two books are alike by the share of their episodes that are parallel, and equally by the share
+  that's in common order. Every column order is tried for up to eight books. With more, the typed
+  order is improved until reversing a stretch of columns no longer helps.
+- If no order is better than the typed one, it's kept. Of an order and its mirror image, the one
+  that starts with the book typed earlier is used.
+- A book may use a tag twice, for a doublet. Each telling is joined to the neighboring books'
+  tellings, but never to the other one in its own book.
+- A tag that only one book uses gets a warning, and its episodes are drawn as unique.
+- The lesson never changes the columns or the rows, so they stay the same from week to week.
+- A lesson that names nothing is refused. A blank `lesson:` line is ignored.
+- Unrelated episodes may share a row. Only a ribbon says that two are parallel.
+- A reference loses the spaces around it, and can't contain `|`. It's never wrapped or cut short, so
+  its column grows to fit. An episode's title may be blank, but its first `|` is required.
+- A line that starts with `#` is also a comment if it has no `|`. `#12 | The flood` is an episode.
+- An outline is refused if it has no books, an empty book, two books with one name, two titles or a
+  control character. One book by itself is allowed.
+- With no `title:` line, the handout is called "Parallel stories".
+- `--out` replaces a file whole or not at all, and refuses one that holds the outline's text.
