@@ -10,6 +10,7 @@ from collections import namedtuple
 
 Episode = namedtuple("Episode", "reference title tag")
 Card = namedtuple("Card", "column episode left right top bottom is_gold is_dashed")
+Box = namedtuple("Box", "left right top bottom")
 SVG = "{http://www.w3.org/2000/svg}"
 
 
@@ -30,6 +31,56 @@ def of_class(parent, name):
 
 def numbers(path):
     return [int(number) for number in re.findall(r"-?\d+", path.get("d"))]
+
+
+# The box around a shape and its stroke. For text, that's only where its line starts.
+def box_of(shape):
+    reach = int(shape.get("stroke-width", 0)) / 2
+    if shape.tag == SVG + "text":
+        y, size = int(shape.get("y")), int(shape.get("font-size"))
+        xs, ys = [int(shape.get("x"))], [y - size, y + size / 4]
+    elif shape.tag == SVG + "rect":
+        x, y, width, height = (int(shape.get(key, 0)) for key in ("x", "y", "width", "height"))
+        xs, ys = [x, x + width], [y, y + height]
+    elif shape.get("class") == "ends":
+        xs, ys = numbers(shape)[0::3] + numbers(shape)[2::3], numbers(shape)[1::3]
+    else:  # A curve stays between its control points.
+        xs, ys = numbers(shape)[0::2], numbers(shape)[1::2]
+    return Box(min(xs) - reach, max(xs) + reach, min(ys) - reach, max(ys) + reach)
+
+
+# Yields the box of each shape in a group, measured from the picture's corner.
+def placed_boxes(element, x=0, y=0):
+    if element.get("transform"):
+        move = re.fullmatch(r"translate\((-?\d+) (-?\d+)\)", element.get("transform"))
+        x, y = x + int(move[1]), y + int(move[2])
+    if element.tag == SVG + "g":
+        for child in element:
+            yield from placed_boxes(child, x, y)
+    else:
+        box = box_of(element)
+        yield Box(box.left + x, box.right + x, box.top + y, box.bottom + y)
+
+
+def is_inside(inner, outer):
+    across = outer.left <= inner.left and inner.right <= outer.right
+    return across and outer.top <= inner.top and inner.bottom <= outer.bottom
+
+
+# Every shape is inside the picture, and neither the header nor the legend covers the chart.
+def check_nothing_is_cropped(svg):
+    left, top, width, height = map(int, svg.get("viewBox").split())
+    picture = Box(left, left + width, top, top + height)
+    _title, background, *parts = svg
+    assert box_of(background) == picture
+    assert [part.get("class") for part in parts] == ["header", "chart", "legend"]
+
+    free = picture
+    for part in parts:
+        boxes = list(placed_boxes(part))
+        for box in boxes:
+            assert is_inside(box, free), (part.get("class"), box, free)
+        free = free._replace(top=max(box.bottom for box in boxes))
 
 
 # Returns the cards, after checking that they show each episode once, in its book's order.
@@ -85,7 +136,9 @@ def parallels(cards):
 
 
 def check(books, lesson):
-    [chart] = of_class(draw(books, lesson), "chart")
+    svg = draw(books, lesson)
+    check_nothing_is_cropped(svg)
+    [chart] = of_class(svg, "chart")
     cards = read_cards(chart, books)
     joins = read_joins(chart, cards)
     assert sorted(joins) == sorted(parallels(cards))
