@@ -1,11 +1,11 @@
 // Draws the handout as SVG.
 import markup
 import ./drawing { CardStyle, Stroke, curve, frame, ink, label }
-import ./header
+import ./header { Header }
 import ./legend
 import ./lesson { Lesson }
 import ./lettering { Face }
-import ./page { Card, Column, Page, card_padding, panel_padding }
+import ./page { Card, Column, Page, card_padding, holds_every_card, panel_padding }
 import ./ribbons { Ribbon }
 import ./story { Book, Place }
 
@@ -25,18 +25,19 @@ pub data Handout {
 // A ribbon as it's drawn.
 data Strand { ribbon: Ribbon, is_level: Bool, is_lesson: Bool, stroke: Stroke }
 
+// The picture's size, and where its parts go.
+data Sheet { width: Int, height: Int, chart_left: Int, chart_top: Int, legend_top: Int }
+
 pub fn draw(handout: Handout) -> Text {
+  proved require holds_every_card(handout.chart)
+
   top = header.draw(
     handout.title,
     handout.books,
     handout.lesson,
     max(handout.chart.width, narrowest),
   )
-  width = top.width + 2 * margin
-  chart_left = (width - handout.chart.width) / 2
-  chart_top = margin + top.height + name_height
-  legend_top = chart_top + handout.chart.height + 20
-  height = legend_top + legend.height + margin
+  Sheet { width, height, chart_left, chart_top, legend_top } = sheet_for(top, handout.chart)
 
   svg: Html = """
     <svg xmlns="http://www.w3.org/2000/svg" viewBox="0 0 {width} {height}" font-family="Arial, Helvetica, 'Liberation Sans', sans-serif" fill="{ink}">
@@ -52,6 +53,26 @@ pub fn draw(handout: Handout) -> Text {
 
     """
   svg.xml()
+}
+
+fn sheet_for(top: Header, chart: Page) -> Sheet {
+  proved require holds_every_card(chart) and top.width >= chart.width
+
+  // However long the outline is, every card is in the picture, between the header and the legend.
+  claim every column in chart.columns {
+    left = result.chart_left + column.left
+    0 < left and left + column.width < result.width and every card in column.cards {
+      card_top = result.chart_top + card.top
+      0 < margin + top.height < card_top
+        and card_top + card.height < result.legend_top < result.height
+    }
+  }
+
+  width = top.width + 2 * margin
+  chart_left = (width - chart.width) / 2
+  chart_top = margin + top.height + name_height
+  legend_top = chart_top + chart.height + 20
+  Sheet { width, height: legend_top + legend.height + margin, chart_left, chart_top, legend_top }
 }
 
 // The order of these layers is what puts a ribbon behind the books that it passes. Each column's

@@ -8,9 +8,11 @@ import ./story { Book }
 const spacing = 12
 
 // Its parts are stacked from the top. It only gets wider for a word that can't be wrapped.
-pub data Header { parts: List<Html> = [], width: Int, height: Int = 0 }
+pub data Header { parts: List<Html> = [], width: Int, height: Size = 0 }
 
 pub fn draw(title: Str, books: [Book], lesson: Lesson, width: Int) -> Header {
+  claim result.width >= width
+
   var header = Header { width }
   header.add_text(:heading, title, inset: 0)
   header.height += spacing

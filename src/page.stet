@@ -42,6 +42,28 @@ spec fn shows(columns: [Column], books: [Book]) -> Bool {
   }
 }
 
+spec fn lie_within(cards: [Card], height: Int) -> Bool {
+  every card in cards { 0 <= card.top and card.top + card.height <= height }
+}
+
+// Every column has room for a card between its edges, and is wholly right of the earlier ones.
+spec fn are_side_by_side(columns: [Column]) -> Bool {
+  every later in 0..columns.size {
+    columns[later].left >= 0
+      and columns[later].width > 2 * panel_padding
+      and every earlier in 0..later {
+        columns[earlier].left + columns[earlier].width < columns[later].left
+      }
+  }
+}
+
+// No column covers another, and no column or card sticks out of the page.
+pub spec fn holds_every_card(page: Page) -> Bool {
+  are_side_by_side(page.columns) and every column in page.columns {
+    column.left + column.width <= page.width and lie_within(column.cards, page.height)
+  }
+}
+
 // Two books have both matches, and one has `first` earlier while the other doesn't.
 spec fn disagree(books: [Book], first: Ribbon, second: Ribbon) -> Bool {
   is_in(books, first.from)
@@ -58,6 +80,7 @@ spec fn disagree(books: [Book], first: Ribbon, second: Ribbon) -> Bool {
 pub fn lay_out(books: [Book], rows: [List<Int>]) -> Page {
   proved require keeps_order(books, rows)
   claim shows(result.columns, books)
+  claim holds_every_card(result)
   claim every first: Ribbon, second: Ribbon {
     if disagree(books, first, second) { not (result.is_level(first) and result.is_level(second)) }
   }
@@ -79,6 +102,8 @@ pub fn lay_out(books: [Book], rows: [List<Int>]) -> Page {
 
 // A column grows to fit whatever can't be wrapped, so that nothing is cut short.
 fn text_width(book: Book) -> Int {
+  claim result >= usual_text_width
+
   var width = max(usual_text_width, Face.book.width(book.name))
   for episode in book.episodes {
     width = max(width, Face.reference.width(episode.reference))
@@ -104,7 +129,7 @@ fn row_heights(books: [Book], rows: [List<Int>], text_widths: [Int]) -> List<Siz
 
 spec fn is_spaced(tops: [Int]) -> Bool {
   every later in 0..tops.size {
-    every earlier in 0..later { tops[earlier] + row_gap <= tops[later] }
+    tops[later] >= 0 and every earlier in 0..later { tops[earlier] + row_gap <= tops[later] }
   }
 }
 
@@ -121,6 +146,7 @@ fn row_tops(heights: [Size]) -> List<Int> {
 fn cards_of(episodes: [Episode], rows: [Int], tops: [Int], width: Int) -> List<Card> {
   proved require rows.size == episodes.size and is_rising(rows) and is_spaced(tops)
   claim shows_in_order(result, episodes)
+  claim if tops.last() is some(end) { lie_within(result, end) }
 
   var cards = List<Card>()
   for index, episode in episodes {
