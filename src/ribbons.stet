@@ -8,7 +8,7 @@ pub spec fn is_in(books: [Book], place: Place) -> Bool {
   place.book < books.size and place.index < books[place.book].episodes.size
 }
 
-spec fn tag_at(books: [Book], place: Place) -> Text? {
+pub spec fn tag_at(books: [Book], place: Place) -> Text? {
   if is_in(books, place) { books[place.book].episodes[place.index].tag } else { none }
 }
 
