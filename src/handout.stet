@@ -88,6 +88,11 @@ fn draw_chart(handout: Handout) -> Html {
 
 // Returns the ribbons from back to front.
 fn Handout.strands(self) -> List<Strand> {
+  claim is_permutation(result.map(strand => strand.ribbon), @ribbons)
+  claim every strand in result {
+    (strand.stroke.color == drawing.lesson_color) == @lesson.places.has(strand.ribbon.from)
+  }
+
   var strands = List<Strand>(), turns = Map<Text?, Int>()
   for ribbon in @ribbons {
     is_level = @chart.is_level(ribbon)
@@ -169,6 +174,10 @@ table card_style(is_joined: Bool, is_lesson: Bool) -> CardStyle {
   false | false => :unique
   true  | true  => :lesson
   false | true  => :unique_lesson
+}
+
+claim every is_joined: Bool, is_lesson: Bool {
+  (card_style(is_joined, is_lesson).fill == CardStyle.lesson.fill) == is_lesson
 }
 
 fn draw_card(column: Column, card: Card, style: CardStyle) -> Html {

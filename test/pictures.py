@@ -9,13 +9,15 @@ import xml.etree.ElementTree as tree
 from collections import namedtuple
 
 Episode = namedtuple("Episode", "reference title tag")
-Card = namedtuple("Card", "column episode left right top bottom is_gold is_dashed")
+Card = namedtuple("Card", "column book episode left right top bottom is_gold is_dashed")
+Join = namedtuple("Join", "start end color")
 Box = namedtuple("Box", "left right top bottom")
 SVG = "{http://www.w3.org/2000/svg}"
+GOLD_CARD, GOLD_RIBBON, LEVEL_RIBBON = "#ffe58a", "#f2b705", "#b4cbe0"
 
 
 def draw(books, lesson):
-    lines = [f"lesson: {lesson}"]
+    lines = [f"lesson: {name}" for name in lesson]
     for name, episodes in books.items():
         lines += [f"[{name}]"] + [" | ".join(episode) for episode in episodes]
     run = subprocess.run(
@@ -100,12 +102,13 @@ def read_cards(chart, books):
             assert all(y < int(line.get("y")) < y + height for line in [reference, *title])
             if cards:
                 assert y > cards[-1].bottom if cards[-1].column == column else x > cards[-1].right
-            looks = frame.get("fill") == "#ffe58a", frame.get("stroke-dasharray") != "none"
-            cards.append(Card(column, episode, x, x + width, y, y + height, *looks))
+            looks = frame.get("fill") == GOLD_CARD, frame.get("stroke-dasharray") != "none"
+            assert (int(frame.get("stroke-width")) > 1) == (frame.get("fill") == GOLD_CARD)
+            cards.append(Card(column, name, episode, x, x + width, y, y + height, *looks))
     return cards
 
 
-# Returns the two cards that each ribbon touches.
+# Returns the two cards that each ribbon touches, and its color.
 def read_joins(chart, cards):
     layers = [child.get("class") for child in chart]
     assert layers == sorted(layers, key=["ribbon", "panel", "ends", "book"].index)
@@ -120,7 +123,8 @@ def read_joins(chart, cards):
         x1, y1, *_, x2, y2 = numbers(ribbon[-1])
         outer1, end_y1, inner1, outer2, end_y2, inner2 = numbers(ends)
         assert (y1, y2) == (end_y1, end_y2) and inner1 < x1 <= outer1 and outer2 <= x2 < inner2
-        joins.append((by_right[inner1, y1], by_left[inner2, y2]))
+        assert all(ends.get(key) == ribbon[-1].get(key) for key in ("stroke", "stroke-width"))
+        joins.append(Join(by_right[inner1, y1], by_left[inner2, y2], ends.get("stroke")))
     return joins
 
 
@@ -135,22 +139,45 @@ def parallels(cards):
         yield from ((a, b) for a in group for b in group if (a.column, b.column) in neighbors)
 
 
+def name_key(name):
+    return " ".join(name.lower().split())
+
+
+# The named episodes, their parallels and the ribbons between them are gold, and nothing else is.
+def check_lesson(lesson, header, cards, joins):
+    keys = {name_key(name) for name in lesson}
+    readings = {card: f"{card.book} {card.episode.reference}" for card in cards}
+    named = {card for card in cards if keys & {card.episode.tag, name_key(readings[card])}}
+    tags = {card.episode.tag for card in named} - {""}
+    for card in cards:
+        assert card.is_gold == (card in named or card.episode.tag in tags), card
+    for start, end, color in joins:
+        assert (color == GOLD_RIBBON) == start.is_gold == end.is_gold, (start, end, color)
+        assert (color == LEVEL_RIBBON) == (start.top == end.top and not start.is_gold)
+
+    banner = " ".join(line.text for line in header.iter(SVG + "text"))
+    assert ("This week’s lesson" in banner) == bool(lesson)
+    listed = " · ".join(readings[card] for card in cards if card.is_gold)
+    assert name_key(banner).endswith(name_key(listed)), banner
+
+
 def check(books, lesson):
     svg = draw(books, lesson)
     check_nothing_is_cropped(svg)
-    [chart] = of_class(svg, "chart")
+    *_, header, chart, _legend = svg
     cards = read_cards(chart, books)
     joins = read_joins(chart, cards)
-    assert sorted(joins) == sorted(parallels(cards))
+    pairs = [(join.start, join.end) for join in joins]
+    assert sorted(pairs) == sorted(parallels(cards))
+    check_lesson(lesson, header, cards, joins)
 
-    joined = {card for join in joins for card in join}
+    joined = {card for pair in pairs for card in pair}
     for card in cards:
-        assert card.is_gold == (lesson != "" and card.episode.tag == lesson)
         assert card.is_dashed == (card not in joined)
 
     # The cards are in order, so level ribbons can't disagree. They mustn't hide behind a card.
     occupied = {(card.column, card.top) for card in cards}
-    level = [(a, b) for a, b in joins if a.top == b.top]
+    level = [(a, b) for a, b in pairs if a.top == b.top]
     for a, b in level:
         assert not any((passed, a.top) in occupied for passed in range(a.column + 1, b.column))
     return len(level)
@@ -169,6 +196,16 @@ def small_outline(rng):
     }
 
 
+# Up to three parts, each a tag or a book and a reference, and not always in the case as typed.
+def random_lesson(rng, books):
+    lesson = []
+    for book in rng.choices(list(books), k=rng.randint(0, 3)):
+        episode = rng.choice(books[book])
+        name = rng.choice([episode.tag, ""]) or f"{book}  {episode.reference}"
+        lesson.append(rng.choice([name, name.upper()]))
+    return lesson
+
+
 # Each book tells most of one story, and moves about one episode in ten.
 def large_outline(rng, book_count, story_size):
     books = {}
@@ -185,10 +222,10 @@ for seed in range(300):
     print("seed", seed)
     rng = random.Random(seed)
     books = small_outline(rng)
-    check(books, rng.choice(books["Book 0"]).tag)
+    check(books, random_lesson(rng, books))
 
 # Both are far larger than the four Gospels taken verse by verse.
 for book_count, story_size in [(4, 5000), (66, 200)]:
     books = large_outline(random.Random(1), book_count, story_size)
-    level_count = check(books, books["Book 0"][0].tag)
+    level_count = check(books, [books["Book 0"][0].tag, "Book 3 100"])
     assert level_count > 0.5 * (book_count - 1) * story_size, level_count
