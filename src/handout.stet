@@ -120,9 +120,9 @@ fn span_of(chart: Page, ribbon: Ribbon) -> Span {
   (from, to) = (chart.card(ribbon.from), chart.card(ribbon.to))
   Span {
     x1: chart.columns[ribbon.from.book].right(),
-    y1: from.top + from.height / 2,
+    y1: from.middle(),
     x2: chart.columns[ribbon.to.book].left,
-    y2: to.top + to.height / 2,
+    y2: to.middle(),
   }
 }
 

@@ -4,12 +4,12 @@ import io
 import system
 import ./columns
 import ./handout
-import ./lesson
+import ./lesson { is_taught }
 import ./outline
-import ./page
-import ./ribbons
+import ./page { disagree, shows }
+import ./ribbons { Ribbon, is_called_for }
 import ./rows
-import ./story
+import ./story { Place }
 
 // Draws several tellings of a story side by side, with ribbons between their parallel episodes.
 data Options {
@@ -29,8 +29,19 @@ type Failure = bad_outline(Text) | unusable_file(Text) | write_failed(Text)
 
 fn run(options: Options) {
   // Nothing is written until the handout is ready, and the output is known not to be the outline.
-  claim before io.save_or_print(_, _) { draw returned _ and would_replace returned false }
+  claim before io.save_or_print(path, _) {
+    draw returned _
+      and any outline.parse(text) returned _ { would_replace(path, text) returned false }
+  }
+
   claim never uses files except [files.read, io.save_or_print]
+
+  // What's drawn is the whole outline that was read, with the options that were given.
+  claim before draw(drawn, given) {
+    identical(given, options) and any io.Reader.read_all(_, _) returned text {
+      any outline.parse(parsed) returned typed { parsed == text and typed == drawn }
+    }
+  }
 
   input = io.reader_or_stdin(options.file.path()).read_all() catch e {
     fail Failure.unusable_file("{e}")
@@ -56,6 +67,45 @@ fn run(options: Options) {
 }
 
 fn draw(typed: outline.Outline, options: Options) -> Text {
+  // The picture is of the handout that the other claims describe. Only its lesson can be refused.
+  claim if succeeds { last handout.draw returned svg and svg == result }
+  claim if fails { lesson.find failed _ }
+
+  // It has the books that were typed, each in a column with its episodes in order.
+  claim before handout.draw(made) {
+    is_permutation(made.books, typed.books) and shows(made.chart.columns, made.books)
+  }
+
+  claim before handout.draw(made) {
+    if options.keep_order { made.books == typed.books }
+  }
+
+  // Its ribbons are the parallels that were typed.
+  claim before handout.draw(made) {
+    every ribbon: Ribbon {
+      made.ribbons.has(ribbon) == is_called_for(made.books, ribbon)
+    }
+  }
+
+  // Of two matches that disagree about order, at least one ends higher or lower than it starts.
+  claim before handout.draw(made) {
+    every first: Ribbon, second: Ribbon {
+      if disagree(made.books, first, second) {
+        made.chart.card(first.from).middle() != made.chart.card(first.to).middle()
+          or made.chart.card(second.from).middle() != made.chart.card(second.to).middle()
+      }
+    }
+  }
+
+  // Its lesson is the one on the command line, or else the outline's.
+  claim before handout.draw(made) {
+    every place: Place {
+      made.lesson.places.has(place)
+        == (is_taught(made.books, options.lesson, place)
+          or (options.lesson.is_empty() and is_taught(made.books, typed.lesson, place)))
+    }
+  }
+
   books = if options.keep_order { typed.books } else { columns.arrange(typed.books) }
   names = if options.lesson.is_empty() { typed.lesson } else { options.lesson }
   highlighted = lesson.find(books, names) catch e {

@@ -17,6 +17,9 @@ pub data Column { name: Text, left: Int, width: Int, cards: List<Card> }
 
 pub data Page { columns: List<Column>, width: Int, height: Int }
 
+// Where a ribbon meets the card.
+pub fn Card.middle(self) -> Int { @top + @height / 2 }
+
 pub fn Column.right(self) -> Int { @left + @width }
 
 pub fn Page.card(self, place: Place) -> read Card { @columns[place.book].cards[place.index] }
@@ -36,7 +39,7 @@ spec fn shows_in_order(cards: [Card], episodes: [Episode]) -> Bool {
   }
 }
 
-spec fn shows(columns: [Column], books: [Book]) -> Bool {
+pub spec fn shows(columns: [Column], books: [Book]) -> Bool {
   columns.size == books.size and every at in 0..books.size {
     columns[at].name == books[at].name and shows_in_order(columns[at].cards, books[at].episodes)
   }
@@ -65,7 +68,7 @@ pub spec fn holds_every_card(page: Page) -> Bool {
 }
 
 // Two books have both matches, and one has `first` earlier while the other doesn't.
-spec fn disagree(books: [Book], first: Ribbon, second: Ribbon) -> Bool {
+pub spec fn disagree(books: [Book], first: Ribbon, second: Ribbon) -> Bool {
   is_in(books, first.from)
     and is_in(books, first.to)
     and is_in(books, second.from)

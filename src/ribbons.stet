@@ -17,7 +17,7 @@ spec fn lacks(book: Book, tag: Text?) -> Bool {
 }
 
 // The teacher gave both ends the same tag, and every book between them lacks it.
-spec fn is_called_for(books: [Book], ribbon: Ribbon) -> Bool {
+pub spec fn is_called_for(books: [Book], ribbon: Ribbon) -> Bool {
   tag = tag_at(books, ribbon.from)
   tag is not none
     and tag == tag_at(books, ribbon.to)
