@@ -10,7 +10,7 @@ from collections import namedtuple
 
 Episode = namedtuple("Episode", "reference title tag")
 Card = namedtuple("Card", "column book episode left right top bottom is_gold is_dashed")
-Join = namedtuple("Join", "start end color")
+Join = namedtuple("Join", "start end color thickness curves")
 Box = namedtuple("Box", "left right top bottom")
 SVG = "{http://www.w3.org/2000/svg}"
 GOLD_CARD, GOLD_RIBBON, LEVEL_RIBBON = "#ffe58a", "#f2b705", "#b4cbe0"
@@ -108,7 +108,14 @@ def read_cards(chart, books):
     return cards
 
 
-# Returns the two cards that each ribbon touches, and its color.
+# Returns the four control points of each of a path's curves.
+def curves_of(path):
+    assert re.fullmatch(r"M\S+ \S+( C\S+( \S+){5})+", path.get("d"))
+    points = list(zip(numbers(path)[0::2], numbers(path)[1::2]))
+    return [points[at : at + 4] for at in range(0, len(points) - 1, 3)]
+
+
+# Returns the two cards that each ribbon touches, and how it's drawn.
 def read_joins(chart, cards):
     layers = [child.get("class") for child in chart]
     assert layers == sorted(layers, key=["ribbon", "panel", "ends", "book"].index)
@@ -124,7 +131,8 @@ def read_joins(chart, cards):
         outer1, end_y1, inner1, outer2, end_y2, inner2 = numbers(ends)
         assert (y1, y2) == (end_y1, end_y2) and inner1 < x1 <= outer1 and outer2 <= x2 < inner2
         assert all(ends.get(key) == ribbon[-1].get(key) for key in ("stroke", "stroke-width"))
-        joins.append(Join(by_right[inner1, y1], by_left[inner2, y2], ends.get("stroke")))
+        looks = ends.get("stroke"), int(ends.get("stroke-width")), curves_of(ribbon[-1])
+        joins.append(Join(by_right[inner1, y1], by_left[inner2, y2], *looks))
     return joins
 
 
@@ -139,6 +147,30 @@ def parallels(cards):
         yield from ((a, b) for a in group for b in group if (a.column, b.column) in neighbors)
 
 
+# Returns the panels' boxes, after checking that whatever is behind one has faded well before it
+# reaches a card. It mustn't vanish, or the eye couldn't follow it.
+def read_panels(chart, cards):
+    panels = of_class(chart, "panel")
+    assert len(panels) == cards[-1].column + 1
+    for panel in panels:
+        assert min(bytes.fromhex(panel.get("fill").removeprefix("#"))) >= 200
+        assert 0.65 <= float(panel.get("fill-opacity")) <= 0.85
+
+    boxes = [box_of(panel) for panel in panels]
+    for card in cards:
+        around = Box(card.left - 8, card.right + 8, card.top - 8, card.bottom + 8)
+        assert is_inside(around, boxes[card.column]), card
+    return boxes
+
+
+# Only a ribbon's ends are drawn over the panels, and each stops at the edge of its own book's.
+def check_ends(chart, panels, joins):
+    for ends, join in zip(of_class(chart, "ends"), joins):
+        outer1, _, _, outer2, _, _ = numbers(ends)
+        assert outer1 <= panels[join.start.column].right + 1
+        assert outer2 >= panels[join.end.column].left - 1
+
+
 def name_key(name):
     return " ".join(name.lower().split())
 
@@ -151,7 +183,7 @@ def check_lesson(lesson, header, cards, joins):
     tags = {card.episode.tag for card in named} - {""}
     for card in cards:
         assert card.is_gold == (card in named or card.episode.tag in tags), card
-    for start, end, color in joins:
+    for start, end, color, *_ in joins:
         assert (color == GOLD_RIBBON) == start.is_gold == end.is_gold, (start, end, color)
         assert (color == LEVEL_RIBBON) == (start.top == end.top and not start.is_gold)
 
@@ -170,6 +202,8 @@ def check(books, lesson):
     pairs = [(join.start, join.end) for join in joins]
     assert sorted(pairs) == sorted(parallels(cards))
     check_lesson(lesson, header, cards, joins)
+    panels = read_panels(chart, cards)
+    check_ends(chart, panels, joins)
 
     joined = {card for pair in pairs for card in pair}
     for card in cards:
