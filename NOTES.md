@@ -27,6 +27,8 @@
 - A tag that only one book uses gets a warning, and its episodes are drawn as unique.
 - The lesson never changes the columns or the rows, so they stay the same from week to week.
 - A lesson that names nothing is refused. A blank `lesson:` line is ignored.
+- A curve goes behind a book, and comes out again, through a gap above or below a card. Two curves
+  may share a gap, and then one covers the other there.
 - Unrelated episodes may share a row. Only a ribbon says that two are parallel.
 - A reference loses the spaces around it, and can't contain `|`. It's never wrapped or cut short, so
   its column grows to fit. An episode's title may be blank, but its first `|` is required.

@@ -28,11 +28,19 @@ pub fn frame(style: CardStyle, left: Int, top: Int, width: Int, height: Int) -> 
 
 pub data Stroke { color: Text, thickness: Int }
 
-// It's horizontal at both ends, and so it's straight if they're level.
-pub fn curve(x1: Int, y1: Int, x2: Int, y2: Int, stroke: Stroke) -> Html {
-  middle = (x1 + x2) / 2
+pub data Point { x: Int, y: Int }
+
+// It's horizontal at each point, and so it's straight between two that are level.
+pub fn curve(points: [Point], stroke: Stroke) -> Html {
+  var path = "M{points[0].x} {points[0].y}"
+  for at in 1..points.size {
+    (from, to) = (points[at - 1], points[at])
+    middle = (from.x + to.x) / 2
+    path.add(" C{middle} {from.y} {middle} {to.y} {to.x} {to.y}")
+  }
+
   """
-    <path d="M{x1} {y1} C{middle} {y1} {middle} {y2} {x2} {y2}" fill="none" stroke="{stroke.color}" stroke-width="{stroke.thickness}"/>
+    <path d="{path}" fill="none" stroke="{stroke.color}" stroke-width="{stroke.thickness}"/>
 
     """
 }

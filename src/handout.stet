@@ -7,6 +7,7 @@ import ./lesson { Lesson }
 import ./lettering { Face }
 import ./page { Card, Column, Page, card_padding, holds_every_card, panel_padding }
 import ./ribbons { Ribbon }
+import ./routes { Span, span_of }
 import ./story { Book, Place }
 
 const margin = 32
@@ -78,6 +79,8 @@ fn sheet_for(top: Header, chart: Page) -> Sheet {
 // The order of these layers is what puts a ribbon behind the books that it passes. Each column's
 // panel veils every ribbon, and only a ribbon's two ends are drawn again over the panels.
 fn draw_chart(handout: Handout) -> Html {
+  proved require holds_every_card(handout.chart)
+
   chart = handout.chart
   strands = handout.strands()
   paths = strands.map(strand => draw_ribbon(chart, strand))
@@ -113,25 +116,14 @@ fn Handout.strands(self) -> List<Strand> {
   strands.sorted_by(strand => (not strand.is_level, strand.is_lesson))
 }
 
-// Where a ribbon leaves one column's panel, and where it enters the other's.
-data Span { x1: Int, y1: Int, x2: Int, y2: Int }
-
-fn span_of(chart: Page, ribbon: Ribbon) -> Span {
-  (from, to) = (chart.card(ribbon.from), chart.card(ribbon.to))
-  Span {
-    x1: chart.columns[ribbon.from.book].right(),
-    y1: from.middle(),
-    x2: chart.columns[ribbon.to.book].left,
-    y2: to.middle(),
-  }
-}
-
 fn draw_ribbon(chart: Page, strand: Strand) -> Html {
-  Span { x1, y1, x2, y2 } = span_of(chart, strand.ribbon)
+  proved require holds_every_card(chart)
+
+  points = routes.of(chart, strand.ribbon)
 
   // A white edge shows which of two ribbons is on top.
-  edge = curve(x1, y1, x2, y2, Stroke { color: "#fff", thickness: strand.stroke.thickness + 3 })
-  "<g class=\"ribbon\">\n{edge}{curve(x1, y1, x2, y2, strand.stroke)}</g>\n"
+  edge = curve(points, Stroke { color: "#fff", thickness: strand.stroke.thickness + 3 })
+  "<g class=\"ribbon\">\n{edge}{curve(points, strand.stroke)}</g>\n"
 }
 
 // Carries a ribbon over the panels' edges to its two cards. The extra pixel hides the seam.

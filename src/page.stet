@@ -7,7 +7,7 @@ import ./story { Book, Episode, Place }
 pub const card_padding = 7    // between a card's edge and its text
 pub const panel_padding = 10  // between a column's edge and its cards
 const usual_text_width = 160
-const row_gap = 8
+pub const row_gap = 8
 const gutter = 120
 
 pub data Card { top: Int, height: Int, reference: Text, title_lines: List<Text> }
@@ -49,6 +49,14 @@ spec fn lie_within(cards: [Card], height: Int) -> Bool {
   every card in cards { 0 <= card.top and card.top + card.height <= height }
 }
 
+pub spec fn are_apart(cards: [Card]) -> Bool {
+  every later in 0..cards.size {
+    cards[later].height >= 0 and every earlier in 0..later {
+      cards[earlier].top + cards[earlier].height + row_gap <= cards[later].top
+    }
+  }
+}
+
 // Every column has room for a card between its edges, and is wholly right of the earlier ones.
 spec fn are_side_by_side(columns: [Column]) -> Bool {
   every later in 0..columns.size {
@@ -60,10 +68,12 @@ spec fn are_side_by_side(columns: [Column]) -> Bool {
   }
 }
 
-// No column covers another, and no column or card sticks out of the page.
+// No column or card covers another, or sticks out of the page.
 pub spec fn holds_every_card(page: Page) -> Bool {
   are_side_by_side(page.columns) and every column in page.columns {
-    column.left + column.width <= page.width and lie_within(column.cards, page.height)
+    column.left + column.width <= page.width
+      and lie_within(column.cards, page.height)
+      and are_apart(column.cards)
   }
 }
 
@@ -148,7 +158,7 @@ fn row_tops(heights: [Size]) -> List<Int> {
 
 fn cards_of(episodes: [Episode], rows: [Int], tops: [Int], width: Int) -> List<Card> {
   proved require rows.size == episodes.size and is_rising(rows) and is_spaced(tops)
-  claim shows_in_order(result, episodes)
+  claim shows_in_order(result, episodes) and are_apart(result)
   claim if tops.last() is some(end) { lie_within(result, end) }
 
   var cards = List<Card>()

@@ -16,13 +16,12 @@ SVG = "{http://www.w3.org/2000/svg}"
 GOLD_CARD, GOLD_RIBBON, LEVEL_RIBBON = "#ffe58a", "#f2b705", "#b4cbe0"
 
 
-def draw(books, lesson):
+def draw(books, lesson, options):
     lines = [f"lesson: {name}" for name in lesson]
     for name, episodes in books.items():
         lines += [f"[{name}]"] + [" | ".join(episode) for episode in episodes]
-    run = subprocess.run(
-        [os.environ["PROGRAM"], "-"], input="\n".join(lines).encode(), capture_output=True
-    )
+    command = [os.environ["PROGRAM"], "-", *options]
+    run = subprocess.run(command, input="\n".join(lines).encode(), capture_output=True)
     assert run.returncode == 0, run.stderr
     return tree.fromstring(run.stdout)
 
@@ -171,6 +170,37 @@ def check_ends(chart, panels, joins):
         assert outer2 >= panels[join.end.column].left - 1
 
 
+def height_at(curves, x):
+    curve = next(curve for curve in curves if curve[0][0] <= x <= curve[3][0])
+    low, high = 0, 1
+    for _ in range(24):
+        t = (low + high) / 2
+        weights = (1 - t) ** 3, 3 * t * (1 - t) ** 2, 3 * t * t * (1 - t), t**3
+        reached = sum(weight * point[0] for weight, point in zip(weights, curve))
+        low, high = (t, high) if reached < x else (low, t)
+    return sum(weight * point[1] for weight, point in zip(weights, curve))
+
+
+# A curve that passes a book mustn't point at a card's side. Nor may it touch the ends of that
+# card's own ribbons, which aren't faded, and would seem to carry it on to the card.
+def check_passing_curves(panels, cards, joins):
+    thickest = max((join.thickness for join in joins), default=0)
+    columns = [[card for card in cards if card.column == at] for at in range(len(panels))]
+    for join in joins:
+        if join.start.top == join.end.top:
+            assert len({y for curve in join.curves for _, y in curve}) == 1, join
+            continue
+        for passed in range(join.start.column + 1, join.end.column):
+            for edge in panels[passed].left, panels[passed].right:
+                reach = join.thickness / 2
+                heights = [height_at(join.curves, x) for x in (edge - reach, edge, edge + reach)]
+                top, bottom = min(heights), max(heights)
+                for card in columns[passed]:
+                    assert bottom < card.top or card.bottom < top, (join, card)
+                    middle = (card.top + card.bottom) // 2
+                    assert max(top - middle, middle - bottom) > reach + thickest / 2, (join, card)
+
+
 def name_key(name):
     return " ".join(name.lower().split())
 
@@ -193,8 +223,8 @@ def check_lesson(lesson, header, cards, joins):
     assert name_key(banner).endswith(name_key(listed)), banner
 
 
-def check(books, lesson):
-    svg = draw(books, lesson)
+def check(books, lesson, *options):
+    svg = draw(books, lesson, options)
     check_nothing_is_cropped(svg)
     *_, header, chart, _legend = svg
     cards = read_cards(chart, books)
@@ -204,6 +234,7 @@ def check(books, lesson):
     check_lesson(lesson, header, cards, joins)
     panels = read_panels(chart, cards)
     check_ends(chart, panels, joins)
+    check_passing_curves(panels, cards, joins)
 
     joined = {card for pair in pairs for card in pair}
     for card in cards:
@@ -251,6 +282,18 @@ def large_outline(rng, book_count, story_size):
         ]
     return books
 
+
+# Each word is a book, and each letter is an episode with that tag.
+def lettered_outline(words):
+    return {
+        word: [Episode(f"{at + 1}", "A title", tag) for at, tag in enumerate(word)]
+        for word in words.split()
+    }
+
+
+# In each of these, one part of the lesson once ran into the other's card in the middle book.
+check(lettered_outline("bcdae aec aedcb"), ["b", "c"], "--keep-order")
+check(lettered_outline("aedcb le bkial"), ["a", "e"], "--keep-order")
 
 for seed in range(300):
     print("seed", seed)
