@@ -13,9 +13,13 @@ pub table Face | size: Int | is_bold: Bool | line_height: Int {
 // In hundredths of the font's size.
 fn char_width(c: Char) -> Int {
   match c {
-    ' ' | '\t' | 'i' | 'j' | 'l' | 'f' | 't' | 'I' | '.' | ',' | ':' | ';' | '!' | '\'' => 28
-    'r' | '-' | '(' | ')' => 34
-    'm' | 'w' | 'M' | 'W' | '%' | '@' => 100
+    ' ' | '\t' | 'i' | 'j' | 'l' | 'I' | '.' | ',' | '\'' => 28
+    'f' | 't' | ':' | ';' | '!' => 31
+    'r' | '-' | '(' | ')' => 36
+    '+' | '<' | '=' | '>' | '~' => 59
+    'm' | 'w' | 'M' | 'W' | '%' | 'æ' | 'œ' | 'љ' | 'њ' => 100
+    'ω' | 'ώ' | 'ф' | 'ш' | 'щ' | 'ы' | 'ю' => 85
+    '@' | 'Љ' | 'Њ' | 'Ю' => 106
     'A'..='Z' | '&' => 78
     '!'..='~' | '–' => 58
     else => match unicode.char_width(c) {
