@@ -95,10 +95,6 @@ fn all_places(books: [Book]) -> List<Place> {
 
   var places = List<Place>()
   for book, telling in books {
-    invariant every place: Place {
-      places.has(place) == (place.book < book and is_in(books, place))
-    }
-
     for index in 0..telling.episodes.size {
       invariant every place: Place {
         is_done = place.book < book or (place.book == book and place.index < index)

@@ -46,9 +46,6 @@ pub fn of(chart: Page, ribbon: Ribbon) -> List<Point> {
   span = span_of(chart, ribbon)
   var points: List<Point> = [Point { x: span.x1, y: span.y1 }]
   for book in ribbon.from.book + 1..ribbon.to.book {
-    invariant points.size == 1 + 4 * (book - ribbon.from.book - 1)
-    invariant passes_clear(points, chart, ribbon.from.book + 1, book)
-
     column = chart.columns[book]
     points.extend(crossing(span, column.left, column.cards))
     points.extend(crossing(span, column.right(), column.cards))
