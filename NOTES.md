@@ -26,6 +26,7 @@
   tellings, but never to the other one in its own book.
 - A tag that only one book uses gets a warning, and its episodes are drawn as unique.
 - The lesson never changes the columns or the rows, so they stay the same from week to week.
+- If a lesson's name fits several episodes, as when a book has one reference twice, it names all.
 - A lesson that names nothing is refused. A blank `lesson:` line is ignored.
 - A curve goes behind a book, and comes out again, through a gap above or below a card. Two curves
   may share a gap, and then one covers the other there.
