@@ -124,6 +124,13 @@ test "never saves over the outline" with scenarios {
   })
 }
 
+test "never saves over an outline that was changed on its way through a pipe" with scenarios {
+  with_tool(() => {
+    expect run_command("- -o lake", input: "lesson: storm\n{lake}").exit_code == 2
+    expect read_file("lake") == lake
+  })
+}
+
 test "whatever fails, a handout is saved whole or not at all" with scenarios {
   with_tool(() => check_all_or_nothing("lake -o week.svg"))
 }
