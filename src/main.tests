@@ -131,6 +131,17 @@ test "never saves over an outline that was changed on its way through a pipe" wi
   })
 }
 
+// The file may be another week's outline, a part of one, or one in an encoding that's refused.
+test "never saves over anything that a teacher typed" (more: List<u8>) with scenarios {
+  typed = concat([each(lake, "title: Lent\n", "# <svg >\n", "\u{feff}", "\n", "1"), more])
+  arguments = each("lake -o typed", "- -o typed")
+  with_tool(() => {
+    scenarios.write_file("typed", typed)
+    expect run_command(arguments, input: lake).exit_code == 2
+    expect scenarios.read_file_bytes("typed") == typed
+  })
+}
+
 test "whatever fails, a handout is saved whole or not at all" with scenarios {
   with_tool(() => check_all_or_nothing("lake -o week.svg"))
 }
