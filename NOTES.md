@@ -37,4 +37,5 @@
 - An outline is refused if it has no books, an empty book, two books with one name, two titles or a
   control character. One book by itself is allowed.
 - With no `title:` line, the handout is called "Parallel stories".
-- `--out` replaces a file whole or not at all, and refuses one that holds the outline's text.
+- `--out` replaces a file whole or not at all, and only if it's empty or starts with `<svg `, as a
+  handout does. Any other file is refused, and left as it was.

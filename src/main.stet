@@ -28,10 +28,9 @@ Options is cli.Cli {
 type Failure = bad_outline(Text) | unusable_file(Text) | write_failed(Text)
 
 fn run(options: Options) {
-  // Nothing is written until the handout is ready, and the output is known not to be the outline.
+  // Nothing is written until the handout is ready, and the output is known not to be an outline.
   claim before io.save_or_print(path, _) {
-    draw returned _
-      and any outline.parse(text) returned _ { would_replace(path, text) returned false }
+    draw returned _ and is_safe_to_write(path) returned true
   }
 
   claim never uses files except [files.read, io.save_or_print]
@@ -58,9 +57,9 @@ fn run(options: Options) {
 
   svg = draw(typed, options)
   out = options.out?.path()
-  is_outline = would_replace(out, input) catch e { fail Failure.write_failed("{e}") }
-  if is_outline {
-    fail Failure.unusable_file("--out names the outline, so choose another file")
+  is_safe = is_safe_to_write(out) catch e { fail Failure.write_failed("{e}") }
+  if not is_safe {
+    fail Failure.unusable_file("--out names a file that isn't a handout, so choose another")
   }
 
   io.save_or_print(out, add => add(svg)) catch e { fail Failure.write_failed("{e}") }
@@ -124,13 +123,15 @@ fn draw(typed: outline.Outline, options: Options) -> Text {
   })
 }
 
-// This compares contents and not names, since the outline may have come through a pipe.
-fn would_replace(out: Path?, input: [u8]) -> Bool {
-  path = out else return false
-  io.stat(path) is some(stat)
-    and stat.kind is :file
-    and stat.size == input.size
-    and io.read(path) == input
+// A file is only replaced if it's empty, or starts as a handout does, which no outline can. Neither
+// a name nor the input says which file is the outline, since it may have been edited in a pipe.
+fn is_safe_to_write(out: Path?) -> Bool {
+  path = out else return true
+  has_contents = io.stat(path) is some(stat) and stat.kind is :file and stat.size > 0
+  if not has_contents { return true }
+
+  opening = "<svg "
+  io.open(path).read_exact(0, opening.size) is some(start) and start == opening.bytes
 }
 
 // Prints the message on standard error, with any control characters escaped, and returns the code.

@@ -112,12 +112,24 @@ test "saves what it would print, over last week's handout" with scenarios {
   })
 }
 
+test "saves over an empty file" with scenarios {
+  with_tool(() => {
+    scenarios.write_file("empty", "")
+    expect run_command("lake -o empty") == CommandResult {}
+    expect read_file("empty") == run_command("lake").stdout
+  })
+}
+
+test "no outline starts as a handout does" (rest: Text) {
+  expect outline.parse("<svg {rest}\n{lake}") fails outline.Mistake { line: 1, .. }
+}
+
 test "never saves over the outline" with scenarios {
   arguments = each("lake -o lake", "lake -o ./lake", "- -o lake")
   with_tool(() => {
     expect run_command(arguments, input: lake) == CommandResult {
       exit_code: 2,
-      stderr: "ribbons: --out names the outline, so choose another file\n",
+      stderr: "ribbons: --out names a file that isn't a handout, so choose another\n",
     }
 
     expect read_file("lake") == lake
