@@ -41,6 +41,14 @@ test "a reference may look like any other kind of line" {
 
 test "an episode can be commented out" { expect episodes("# 1 | Out\n#note\n2 | In").size == 1 }
 
+test "a line that an editor shows as two isn't read as one" {
+  lines = each("1:9 | The baptism\u{2028}1:12 | Tempted", "1 | a\n# Note\u{2028}1:12 | Tempted")
+  expect episodes(lines) fails Mistake { .. }
+}
+
+// This is what a Windows dash becomes if it's converted as Latin-1.
+expect episodes("8:23\u{96}27 | a") fails Mistake { line: 2, problem: :control_character }
+
 expect parse("") fails Mistake { line: 1, problem: :no_books }
 expect parse(concat(["[A]\n", [u8(255)]])) fails Mistake { line: 2, problem: :not_utf8 }
 expect parse("[A]\n1\u{1} | a") fails Mistake { line: 2, problem: :control_character }
