@@ -49,6 +49,26 @@ test "a line that an editor shows as two isn't read as one" {
 // This is what a Windows dash becomes if it's converted as Latin-1.
 expect episodes("8:23\u{96}27 | a") fails Mistake { line: 2, problem: :control_character }
 
+// Unicode's other line breaks, its controls apart from the tab, and what XML leaves out.
+fn cannot_be_shown(code: Int) -> Bool {
+  code is 0..=8 | 0x0b..=0x1f | 0x7f..=0x9f | 0x2028 | 0x2029 | 0xfffe | 0xffff
+}
+
+test "in any kind of line, a character is refused just if it can't be shown" {
+  (start, end) = each(("# a", "b"), ("title: a", "b"), ("[a", "b]"), ("1", "2 | a"), ("1 | a", "b"))
+  for code in 0..=0xffff {
+    c = Char.of(u32(code)) else continue
+    if c is '\n' | '|' { continue }
+
+    lines = "1 | First\n{start}{c}{end}\n3 | Last"
+    if cannot_be_shown(code) {
+      expect episodes(lines) fails Mistake { line: 3, .. }
+    } else {
+      expect episodes(lines)[0].title == "First"
+    }
+  }
+}
+
 expect parse("") fails Mistake { line: 1, problem: :no_books }
 expect parse(concat(["[A]\n", [u8(255)]])) fails Mistake { line: 2, problem: :not_utf8 }
 expect parse("[A]\n1\u{1} | a") fails Mistake { line: 2, problem: :control_character }
