@@ -34,8 +34,9 @@
 - A reference loses the spaces around it, and can't contain `|`. It's never wrapped or cut short, so
   its column grows to fit. An episode's title may be blank, but its first `|` is required.
 - A line that starts with `#` is also a comment if it has no `|`. `#12 | The flood` is an episode.
-- An outline is refused if it has no books, an empty book, two books with one name, two titles or a
-  control character. One book by itself is allowed.
+- An outline is refused if it has no books, an empty book, two books with one name or two titles,
+  or if there's a control character or a soft line break (U+2028 or U+2029) inside a line. A tab is
+  allowed, and so is one book by itself.
 - With no `title:` line, the handout is called "Parallel stories".
 - `--out` replaces a file whole or not at all, and only if it's empty or starts with `<svg `, as a
   handout does. Any other file is refused, and left as it was.

@@ -7,6 +7,7 @@ pub data Outline { title: Text? = none, lesson: List<Text> = [], books: List<Boo
 pub table Problem   | message: Str {
   not_utf8          | "this isn't UTF-8 text, so save the file as plain text in UTF-8"
   control_character | "there's a control character here, which a picture can't show"
+  soft_line_break   | "there's a soft line break here, so replace it with a space or a new line"
   unknown_line      | "expected [Book], or an episode as in: 4:35-41 | Calming the storm | storm"
   second_title      | "the handout already has a title"
   blank_name        | "a book needs a name between its brackets"
@@ -38,6 +39,7 @@ fn Reader.read_line(edit self, bytes: [u8]) {
   @line += 1
   line = unicode.trim(bytes.utf8() else fail @mistake(:not_utf8))
   if line.chars.any(c => is_control(c)) { fail @mistake(:control_character) }
+  if line.chars.any(c => is_soft_line_break(c)) { fail @mistake(:soft_line_break) }
   if line.is_empty() or is_comment(line) { return }
 
   // Inside a book, a bar always marks an episode, whatever its reference looks like.
@@ -86,7 +88,12 @@ fn is_comment(line: Str) -> Bool {
 }
 
 // SVG is XML, which has no way to write most of these.
-fn is_control(c: Char) -> Bool { (c < ' ' and c != '\t') or c is '\u{fffe}' | '\u{ffff}' }
+fn is_control(c: Char) -> Bool {
+  (unicode.category(c) is :control and c != '\t') or c is '\u{fffe}' | '\u{ffff}'
+}
+
+// Only some editors start a new line at these, so what follows one may or may not be an episode.
+fn is_soft_line_break(c: Char) -> Bool { c is '\u{2028}' | '\u{2029}' }
 
 // Returns the value from a line such as "title: Holy Week".
 fn setting(line: Str, name: Str) -> Str? {

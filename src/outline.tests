@@ -43,7 +43,7 @@ test "an episode can be commented out" { expect episodes("# 1 | Out\n#note\n2 | 
 
 test "a line that an editor shows as two isn't read as one" {
   lines = each("1:9 | The baptism\u{2028}1:12 | Tempted", "1 | a\n# Note\u{2028}1:12 | Tempted")
-  expect episodes(lines) fails Mistake { .. }
+  expect episodes(lines) fails Mistake { problem: :soft_line_break, .. }
 }
 
 // This is what a Windows dash becomes if it's converted as Latin-1.
