@@ -34,6 +34,10 @@ test "a blank tag is no tag, so that it joins nothing" {
   expect episodes("1:1 | Start |  ")[0].tag is none
 }
 
+test "a tag that only has a zero-width space is blank too" {
+  expect episodes("1:1 | Start | \u{200b}")[0].tag is none
+}
+
 test "a reference may look like any other kind of line" {
   reference = each("#12", "[16:9-20]", "Title: 3", "1:1,  4; <2> & \"5\"")
   expect episodes("{reference} | Words") == [Episode { reference, title: "Words" }]
