@@ -38,6 +38,37 @@ test "a tag that only has a zero-width space is blank too" {
   expect episodes("1:1 | Start | \u{200b}")[0].tag is none
 }
 
+// Pasting brings these along, and joining two files leaves a byte order mark between them.
+table Invisible    | text: Str {
+  zero_width_space | "\u{200b}"
+  direction_mark   | "\u{200e}"
+  soft_hyphen      | "\u{ad}"
+  word_joiner      | "\u{2060}"
+  byte_order_mark  | "\u{feff}"
+}
+
+// Returns the mistake, or else all that decides which cards there are, and which are joined or
+// gold.
+fn meaning(text: Str) -> Text {
+  outline = parse(text) catch e { return "{e.line} {e.problem.name}" }
+  books = outline.books.map(book => {
+    book.episodes.map(told => story.key("{book.name} {told.reference}") + "|{told.tag else "-"}")
+  })
+
+  "{outline.lesson.map(name => story.key(name))} {books}"
+}
+
+test "outlines that look the same mean the same" {
+  plain: Text = each(
+    "title: T\nlesson: a b\nlesson: \n[A]\n1 | x | a b\n\n# 2 | y | c\n[ B ] \n1 | x | \n#3 | z",
+    "[A]\n1 | x\n[A]\n1 | x",
+    "[ ]\n1 | x",
+    "[A]\n | x",
+  )
+  (at, invisible) = (each(0..=plain.size), each(Invisible.all))
+  expect meaning("{plain[..at]}{invisible.text}{plain[at..]}") == meaning(plain)
+}
+
 test "a reference may look like any other kind of line" {
   reference = each("#12", "[16:9-20]", "Title: 3", "1:1,  4; <2> & \"5\"")
   expect episodes("{reference} | Words") == [Episode { reference, title: "Words" }]
