@@ -33,6 +33,10 @@
 - Unrelated episodes may share a row. Only a ribbon says that two are parallel.
 - A reference loses the spaces around it, and can't contain `|`. It's never wrapped or cut short, so
   its column grows to fit. An episode's title may be blank, but its first `|` is required.
+- Invisible characters, such as a zero-width space, never change what a line means. A tag that has
+  nothing else is blank. They're kept in the text that's drawn.
+- After the first book's name, any line with a `|` that isn't a comment is an episode, even if it
+  starts with `title:` or `lesson:`.
 - A line that starts with `#` is also a comment if it has no `|`. `#12 | The flood` is an episode.
 - An outline is refused if it has no books, an empty book, two books with one name or two titles,
   or if there's a control character or a soft line break (U+2028 or U+2029) inside a line. A tab is

@@ -26,7 +26,7 @@ type Reader { outline: Outline = Outline {}, line: Int = 0, book_line: Int = 0 }
 
 pub fn parse(input: [u8]) -> Outline {
   var reader = Reader {}
-  for line in (input.strip_prefix("\u{feff}") else input).split('\n') { reader.read_line(line) }
+  for line in input.split('\n') { reader.read_line(line) }
 
   if reader.outline.books.is_empty() { fail Mistake { line: 1, problem: :no_books } }
   reader.end_book()
@@ -40,7 +40,7 @@ fn Reader.read_line(edit self, bytes: [u8]) {
   line = unicode.trim(bytes.utf8() else fail @mistake(:not_utf8))
   if line.chars.any(c => is_control(c)) { fail @mistake(:control_character) }
   if line.chars.any(c => is_soft_line_break(c)) { fail @mistake(:soft_line_break) }
-  if line.is_empty() or is_comment(line) { return }
+  if looks_blank(line) or is_comment(story.visible(line)) { return }
 
   // Inside a book, a bar always marks an episode, whatever its reference looks like.
   if line.has('|') and not @outline.books.is_empty() {
@@ -49,7 +49,7 @@ fn Reader.read_line(edit self, bytes: [u8]) {
     if @outline.title is not none { fail @mistake(:second_title) }
     @outline.title = title
   } else if setting(line, "lesson") is some(name) {
-    if not name.is_empty() { @outline.lesson.push(name) }
+    if not looks_blank(name) { @outline.lesson.push(name) }
   } else if line.has('|') {
     fail @mistake(:no_book_yet)
   } else {
@@ -59,7 +59,7 @@ fn Reader.read_line(edit self, bytes: [u8]) {
 
 fn Reader.start_book(edit self, name: Str) {
   @end_book()
-  if name.is_empty() { fail @mistake(:blank_name) }
+  if looks_blank(name) { fail @mistake(:blank_name) }
   key = story.key(name)
   if @outline.books.any(book => story.key(book.name) == key) { fail @mistake(:repeated_book) }
   @outline.books.push(Book { name, episodes: [] })
@@ -75,12 +75,14 @@ fn Reader.end_book(self) {
 fn Reader.add_episode(edit self, line: Str) {
   fields = line.split('|').map(field => unicode.trim(field))
   if fields.size > 3 { fail @mistake(:too_many_fields) }
-  if fields[0].is_empty() { fail @mistake(:blank_reference) }
+  if looks_blank(fields[0]) { fail @mistake(:blank_reference) }
 
   var episode = Episode { reference: fields[0], title: fields[1] }
-  if fields.get(2) is some(tag) and not tag.is_empty() { episode.tag = story.key(tag) }
+  if fields.get(2) is some(tag) and not looks_blank(tag) { episode.tag = story.key(tag) }
   @outline.books[@outline.books.size - 1].episodes.push(episode)
 }
+
+fn looks_blank(text: Str) -> Bool { story.visible(text).is_empty() }
 
 // "#12 | The flood" is an episode, so that a reference can begin with a number sign.
 fn is_comment(line: Str) -> Bool {
@@ -98,10 +100,11 @@ fn is_soft_line_break(c: Char) -> Bool { c is '\u{2028}' | '\u{2029}' }
 // Returns the value from a line such as "title: Holy Week".
 fn setting(line: Str, name: Str) -> Str? {
   (before, after) = line.cut(':')
-  if unicode.trim(before).equals_no_case_ascii(name) { unicode.trim(try after) } else { none }
+  if story.visible(before).equals_no_case_ascii(name) { unicode.trim(try after) } else { none }
 }
 
 fn bracketed(line: Str) -> Str? {
-  rest = try line.strip_prefix("[")
+  trimmed = unicode.trim_where(line, c => c.is_space() or unicode.is_default_ignorable(c))
+  rest = try trimmed.strip_prefix("[")
   unicode.trim(try rest.strip_suffix("]"))
 }

@@ -70,7 +70,7 @@ test "outlines that look the same mean the same" {
 }
 
 test "a reference may look like any other kind of line" {
-  reference = each("#12", "[16:9-20]", "Title: 3", "1:1,  4; <2> & \"5\"")
+  reference = each("#12", "[16:9-20]", "Title: 3", "\u{200f}4:35", "1:1,  4; <2> & \"5\"")
   expect episodes("{reference} | Words") == [Episode { reference, title: "Words" }]
 }
 

@@ -30,7 +30,19 @@ pub fn lone_tags(books: [Book]) -> List<(Text, Text)> {
   lone
 }
 
+// Returns what a teacher sees of typed text, without the spaces around it or any invisible
+// characters, such as a zero-width space. Those can shape a word, so draw the text as it was typed.
+pub fn visible(text: Str) -> Text {
+  var kept = ""
+  for c in text.chars {
+    if not unicode.is_default_ignorable(c) { kept.push_char(c) }
+  }
+
+  unicode.trim(kept)
+}
+
 // Returns the form in which typed names are compared, which ignores case and extra spaces.
-pub fn key(name: Str) -> Text { unicode.name_key(unicode.words(name).join(" ")) }
+pub fn key(name: Str) -> Text { unicode.name_key(unicode.words(visible(name)).join(" ")) }
 
 expect key(" The  STORM ") == "the storm"
+expect key("\u{200e} the \u{200b} st\u{ad}orm") == "the storm"
