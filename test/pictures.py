@@ -295,6 +295,12 @@ def lettered_outline(words):
 check(lettered_outline("bcdae aec aedcb"), ["b", "c"], "--keep-order")
 check(lettered_outline("aedcb le bkial"), ["a", "e"], "--keep-order")
 
+# The lesson's two parts both pass the middle book, and swap places as they do.
+crossed = lettered_outline("abdec cdye ecdba")
+chart = draw(crossed, ["a", "b"], ["--keep-order"])[-2]
+one, other = (j for j in read_joins(chart, read_cards(chart, crossed)) if j.color == GOLD_RIBBON)
+assert not any(curve in other.curves for curve in one.curves)
+
 for seed in range(300):
     print("seed", seed)
     rng = random.Random(seed)
