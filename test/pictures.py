@@ -201,6 +201,19 @@ def check_passing_curves(panels, cards, joins):
                     assert max(top - middle, middle - bottom) > reach + thickest / 2, (join, card)
 
 
+# Every ribbon is horizontal at a panel's edge, so two that touched there would merge and not cross.
+# That would join their episodes, which is only right if they have the same tag.
+def check_ribbons_stay_apart(panels, joins):
+    for edge in (x for panel in panels for x in (panel.left, panel.right)):
+        crossings = sorted(
+            (height_at(join.curves, edge), join.thickness / 2, join.start.episode.tag)
+            for join in joins
+            if join.start.right < edge < join.end.left
+        )
+        for (y, reach, tag), (next_y, next_reach, next_tag) in zip(crossings, crossings[1:]):
+            assert tag == next_tag or y + reach < next_y - next_reach, (edge, y, tag, next_tag)
+
+
 def name_key(name):
     return " ".join(name.lower().split())
 
@@ -235,6 +248,7 @@ def check(books, lesson, *options):
     panels = read_panels(chart, cards)
     check_ends(chart, panels, joins)
     check_passing_curves(panels, cards, joins)
+    check_ribbons_stay_apart(panels, joins)
 
     joined = {card for pair in pairs for card in pair}
     for card in cards:
@@ -296,10 +310,7 @@ check(lettered_outline("bcdae aec aedcb"), ["b", "c"], "--keep-order")
 check(lettered_outline("aedcb le bkial"), ["a", "e"], "--keep-order")
 
 # The lesson's two parts both pass the middle book, and swap places as they do.
-crossed = lettered_outline("abdec cdye ecdba")
-chart = draw(crossed, ["a", "b"], ["--keep-order"])[-2]
-one, other = (j for j in read_joins(chart, read_cards(chart, crossed)) if j.color == GOLD_RIBBON)
-assert not any(curve in other.curves for curve in one.curves)
+check(lettered_outline("abdec cdye ecdba"), ["a", "b"], "--keep-order")
 
 for seed in range(300):
     print("seed", seed)
