@@ -6,6 +6,9 @@
 - **What is the week's lesson?** Here it's one or more episodes, each with all of its parallels.
 - **Should a handout fit on one sheet?** Every episode has to appear, so it's one picture that grows
   with the outline. Nothing is cropped or split into pages.
+- **What if more tags curve past a book than it has gaps between rows?** That takes five books or
+  more, and a lot of rearranging. Here the extra curves share gaps, where they can look joined. The
+  alternative is to add empty rows for them.
 
 ## Rules that must always hold
 1. Each book's episodes run down its column in the order that I typed them.
@@ -28,8 +31,8 @@
 - The lesson never changes the columns or the rows, so they stay the same from week to week.
 - If a lesson's name fits several episodes, as when a book has one reference twice, it names all.
 - A lesson that names nothing is refused. A blank `lesson:` line is ignored.
-- A curve goes behind a book, and comes out again, through a gap above or below a card. Two curves
-  may share a gap, and then one covers the other there.
+- A curve goes behind a book, and comes out again, through a gap above or below a row. A doublet's
+  curves share a gap. Those with different tags don't, unless every gap is taken.
 - Unrelated episodes may share a row. Only a ribbon says that two are parallel.
 - A reference loses the spaces around it, and can't contain `|`. It's never wrapped or cut short, so
   its column grows to fit. An episode's title may be blank, but its first `|` is required.

@@ -1,13 +1,13 @@
 // Draws the handout as SVG.
 import markup
-import ./drawing { CardStyle, Stroke, curve, frame, ink, label }
+import ./drawing { CardStyle, Point, Stroke, curve, frame, ink, label }
 import ./header { Header }
 import ./legend
 import ./lesson { Lesson }
 import ./lettering { Face }
 import ./page { Card, Column, Page, card_padding, holds_every_card, panel_padding }
 import ./ribbons { Ribbon }
-import ./routes { Span, span_of }
+import ./routes { Router, Span, span_of }
 import ./story { Book, Place }
 
 const margin = 32
@@ -24,7 +24,7 @@ pub data Handout {
 }
 
 // A ribbon as it's drawn.
-data Strand { ribbon: Ribbon, is_level: Bool, is_lesson: Bool, stroke: Stroke }
+data Strand { ribbon: Ribbon, points: List<Point>, is_level: Bool, is_lesson: Bool, stroke: Stroke }
 
 // The picture's size, and where its parts go.
 data Sheet { width: Int, height: Int, chart_left: Int, chart_top: Int, legend_top: Int }
@@ -83,7 +83,7 @@ fn draw_chart(handout: Handout) -> Html {
 
   chart = handout.chart
   strands = handout.strands()
-  paths = strands.map(strand => draw_ribbon(chart, strand))
+  paths = strands.map(strand => draw_ribbon(strand))
   panels = chart.columns.map(column => draw_panel(column, chart.height))
   ends = strands.map(strand => draw_ends(chart, strand))
   "{paths}{panels}{ends}{draw_books(handout)}"
@@ -91,39 +91,43 @@ fn draw_chart(handout: Handout) -> Html {
 
 // Returns the ribbons from back to front.
 fn Handout.strands(self) -> List<Strand> {
+  proved require holds_every_card(@chart)
   claim is_permutation(result.map(strand => strand.ribbon), @ribbons)
   claim every strand in result {
     (strand.stroke.color == drawing.lesson_color) == @lesson.places.has(strand.ribbon.from)
   }
 
-  var strands = List<Strand>(), turns = Map<Text?, Int>()
+  var strands = List<Strand>(), turns = Map<Text?, Int>(), router = Router.new()
   for ribbon in @ribbons {
+    tag = story.episode(@books, ribbon.from).tag
+    points = router.route(@chart, ribbon, tag)
     is_level = @chart.is_level(ribbon)
     is_lesson = @lesson.places.has(ribbon.from)
     var color: Text = drawing.level_color
     if is_lesson {
       color = drawing.lesson_color
     } else if not is_level {
-      tag = story.episode(@books, ribbon.from).tag
       next_turn = turns.size
       color = drawing.curve_colors[turns.get_or_insert(tag, next_turn) % drawing.curve_colors.size]
     }
 
     thickness = if is_level { 20 } else if is_lesson { 14 } else { 9 }
-    strands.push(Strand { ribbon, is_level, is_lesson, stroke: Stroke { color, thickness } })
+    strands.push(Strand {
+      ribbon,
+      points,
+      is_level,
+      is_lesson,
+      stroke: Stroke { color, thickness },
+    })
   }
 
   strands.sorted_by(strand => (not strand.is_level, strand.is_lesson))
 }
 
-fn draw_ribbon(chart: Page, strand: Strand) -> Html {
-  proved require holds_every_card(chart)
-
-  points = routes.of(chart, strand.ribbon)
-
+fn draw_ribbon(strand: Strand) -> Html {
   // A white edge shows which of two ribbons is on top.
-  edge = curve(points, Stroke { color: "#fff", thickness: strand.stroke.thickness + 3 })
-  "<g class=\"ribbon\">\n{edge}{curve(points, strand.stroke)}</g>\n"
+  edge = curve(strand.points, Stroke { color: "#fff", thickness: strand.stroke.thickness + 3 })
+  "<g class=\"ribbon\">\n{edge}{curve(strand.points, strand.stroke)}</g>\n"
 }
 
 // Carries a ribbon over the panels' edges to its two cards. The extra pixel hides the seam.

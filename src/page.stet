@@ -7,7 +7,7 @@ import ./story { Book, Episode, Place }
 pub const card_padding = 7    // between a card's edge and its text
 pub const panel_padding = 10  // between a column's edge and its cards
 const usual_text_width = 160
-pub const row_gap = 8
+const row_gap = 8
 const gutter = 120
 
 pub data Card { top: Int, height: Int, reference: Text, title_lines: List<Text> }
@@ -15,7 +15,8 @@ pub data Card { top: Int, height: Int, reference: Text, title_lines: List<Text> 
 // There's a card for each of the book's episodes.
 pub data Column { name: Text, left: Int, width: Int, cards: List<Card> }
 
-pub data Page { columns: List<Column>, width: Int, height: Int }
+// `gaps` are where a curve may pass: above each row, and below the last.
+pub data Page { columns: List<Column>, gaps: List<Int>, width: Int, height: Int }
 
 // Where a ribbon meets the card.
 pub fn Card.middle(self) -> Int { @top + @height / 2 }
@@ -49,7 +50,7 @@ spec fn lie_within(cards: [Card], height: Int) -> Bool {
   every card in cards { 0 <= card.top and card.top + card.height <= height }
 }
 
-pub spec fn are_apart(cards: [Card]) -> Bool {
+spec fn are_apart(cards: [Card]) -> Bool {
   every later in 0..cards.size {
     cards[later].height >= 0 and every earlier in 0..later {
       cards[earlier].top + cards[earlier].height + row_gap <= cards[later].top
@@ -68,12 +69,17 @@ spec fn are_side_by_side(columns: [Column]) -> Bool {
   }
 }
 
-// No column or card covers another, or sticks out of the page.
+pub spec fn misses_every_card(y: Int, cards: [Card]) -> Bool {
+  every card in cards { y < card.top or card.top + card.height < y }
+}
+
+// No column or card covers another, or sticks out of the page, and no card is in a gap.
 pub spec fn holds_every_card(page: Page) -> Bool {
   are_side_by_side(page.columns) and every column in page.columns {
     column.left + column.width <= page.width
       and lie_within(column.cards, page.height)
       and are_apart(column.cards)
+      and every gap in page.gaps { misses_every_card(gap, column.cards) }
   }
 }
 
@@ -110,7 +116,7 @@ pub fn lay_out(books: [Book], rows: [List<Int>]) -> Page {
   }
 
   width = if columns.last() is some(last) { last.right() } else { 0 }
-  Page { columns, width, height: tops[tops.size - 1] }
+  Page { columns, gaps: tops.map(top => top - row_gap / 2), width, height: tops[tops.size - 1] }
 }
 
 // A column grows to fit whatever can't be wrapped, so that nothing is cut short.
@@ -160,6 +166,7 @@ fn cards_of(episodes: [Episode], rows: [Int], tops: [Int], width: Int) -> List<C
   proved require rows.size == episodes.size and is_rising(rows) and is_spaced(tops)
   claim shows_in_order(result, episodes) and are_apart(result)
   claim if tops.last() is some(end) { lie_within(result, end) }
+  claim every top in tops { misses_every_card(top - row_gap / 2, result) }
 
   var cards = List<Card>()
   for index, episode in episodes {

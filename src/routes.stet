@@ -1,6 +1,6 @@
 // Works out the points that a ribbon goes through, on its way from one card to another.
 import ./drawing { Point }
-import ./page { Card, Page, are_apart, panel_padding, row_gap }
+import ./page { Card, Page, holds_every_card, misses_every_card, panel_padding }
 import ./ribbons { Ribbon }
 
 // Where a ribbon leaves one column's panel, and where it enters the other's.
@@ -14,10 +14,6 @@ pub fn span_of(chart: Page, ribbon: Ribbon) -> Span {
     x2: chart.columns[ribbon.to.book].left,
     y2: to.middle(),
   }
-}
-
-spec fn misses_every_card(y: Int, cards: [Card]) -> Bool {
-  every card in cards { y < card.top or card.top + card.height < y }
 }
 
 // From one point to the next, a ribbon goes straight across a panel's edge, and beside no card.
@@ -36,19 +32,25 @@ spec fn passes_clear(points: [Point], chart: Page, first: Int, end: Int) -> Bool
   }
 }
 
+// Keeps curves with different tags in different gaps. In one gap they would merge, and so seem to
+// join episodes that aren't parallel. Both fields go by the x of a panel's edge.
+pub type Router { gap_of: Map<(Int, Text?), Int>, taken: Set<(Int, Int)> }
+
+pub fn Router.new() -> Router { Router { gap_of: Map(), taken: Set() } }
+
 // Returns the ribbon's start, two points for each edge of each book that it passes, and its end.
 // If it crossed an edge beside a card, it could run into the end of that card's own ribbon, and so
 // seem to join the card.
-pub fn of(chart: Page, ribbon: Ribbon) -> List<Point> {
-  proved require every column in chart.columns { are_apart(column.cards) }
+pub fn Router.route(edit self, chart: Page, ribbon: Ribbon, tag: Text?) -> List<Point> {
+  proved require holds_every_card(chart)
   claim passes_clear(result, chart, ribbon.from.book + 1, ribbon.to.book)
 
   span = span_of(chart, ribbon)
   var points: List<Point> = [Point { x: span.x1, y: span.y1 }]
   for book in ribbon.from.book + 1..ribbon.to.book {
     column = chart.columns[book]
-    points.extend(crossing(span, column.left, column.cards))
-    points.extend(crossing(span, column.right(), column.cards))
+    points.extend(@crossing(span, tag, column.left, column.cards, chart.gaps))
+    points.extend(@crossing(span, tag, column.right(), column.cards, chart.gaps))
   }
 
   points.push(Point { x: span.x2, y: span.y2 })
@@ -56,25 +58,44 @@ pub fn of(chart: Page, ribbon: Ribbon) -> List<Point> {
 }
 
 // Crosses a panel's edge as near as it can to the straight line between the ribbon's ends.
-fn crossing(span: Span, edge: Int, cards: [Card]) -> [Point; 2] {
-  proved require are_apart(cards)
+fn Router.crossing(
+  edit self,
+  span: Span,
+  tag: Text?,
+  edge: Int,
+  cards: [Card],
+  gaps: [Int],
+) -> [Point; 2] {
+  proved require every gap in gaps { misses_every_card(gap, cards) }
   claim crosses_clear(result[0], result[1], edge, cards)
 
   Span { x1, y1, x2, y2 } = span
-  y = nearest_gap(cards, y1 + (y2 - y1) * (edge - x1) / (x2 - x1))
+  var y = y1 + (y2 - y1) * (edge - x1) / (x2 - x1)
+  if y1 != y2 {
+    nearest = gaps.find_min_by(gap => (gap - y).abs()) else panic("every page has a gap")
+    y = gaps[@take_gap(tag, edge, nearest, gaps.size)]
+  } else if cards.any(card => card.top <= y <= card.top + card.height) {
+    panic("a book has no card where a level ribbon passes it")
+  }
+
   [Point { x: edge - panel_padding, y }, Point { x: edge + panel_padding, y }]
 }
 
-fn nearest_gap(cards: [Card], y: Int) -> Int {
-  proved require are_apart(cards)
-  claim misses_every_card(result, cards)
+// A tag takes one gap, even for a doublet. So gaps can only run out, and be shared, at a book that
+// has at least two others on each side.
+fn Router.take_gap(edit self, tag: Text?, edge: Int, wanted: Int, count: Int) -> Int {
+  gap = @gap_of.get((edge, tag)) else @nearest_free(edge, wanted, count) else wanted
+  @gap_of[(edge, tag)] = gap
+  @taken.add((edge, gap))
+  gap
+}
 
-  for card in cards {
-    (above, below) = (card.top - row_gap / 2, card.top + card.height + row_gap / 2)
-    if above < y < below {
-      return if y <= card.middle() { above } else { below }
+fn Router.nearest_free(self, edge: Int, wanted: Int, count: Int) -> Int? {
+  for distance in 0..count {
+    for gap in [wanted - distance, wanted + distance] {
+      if 0 <= gap < count and not @taken.has((edge, gap)) { return gap }
     }
   }
 
-  y
+  none
 }

@@ -1,6 +1,29 @@
 fn card_at(top: Int) -> Card { Card { top, height: 44, reference: "1", title_lines: [] } }
 
-test "a ribbon moves to the nearer end of a card, and stays where there's none" {
-  (wanted, chosen) = each((22, -4), (23, 48), (48, 48), (50, 48), (96, 100), (126, 126), (300, 300))
-  expect nearest_gap([card_at(0), card_at(52), card_at(156)], wanted) == chosen
+// Where a curve that's heading for `wanted` crosses the edge of a book whose third row is empty.
+fn Router.crosses_at(edit self, tag: Text, wanted: Int, edge: Int = 100) -> Int {
+  span = Span { x1: edge - 100, y1: wanted - 50, x2: edge + 100, y2: wanted + 50 }
+  @crossing(span, tag, edge, [card_at(0), card_at(52), card_at(156)], [-4, 48, 100, 152, 204])[0].y
+}
+
+test "a curve moves to the nearest gap between rows" {
+  (wanted, chosen) = each((22, -4), (23, 48), (48, 48), (50, 48), (96, 100), (126, 100), (300, 204))
+  var router = Router.new()
+  expect router.crosses_at("a", wanted) == chosen
+}
+
+test "a gap is kept for one tag, at one edge" {
+  var router = Router.new()
+  expect router.crosses_at("a", 48) == 48
+  expect router.crosses_at("b", 48) == -4
+  expect router.crosses_at("a", 152) == 48
+  expect router.crosses_at("b", 48, edge: 300) == 48
+}
+
+test "tags only share a gap once every gap is taken" {
+  wanted = each(-4, 100, 204)
+  var router = Router.new(), used = Set<Int>()
+  for tag in 0..5 { used.add(router.crosses_at("{tag}", wanted)) }
+  expect used.size == 5
+  expect router.crosses_at("one more", wanted) == wanted
 }
