@@ -19,7 +19,11 @@ pub data Column { name: Text, left: Int, width: Int, cards: List<Card> }
 pub data Page { columns: List<Column>, gaps: List<Int>, width: Int, height: Int }
 
 // Where a ribbon meets the card.
-pub fn Card.middle(self) -> Int { @top + @height / 2 }
+pub fn Card.middle(self) -> Int {
+  claim if @height >= 0 { @top <= result <= @top + @height }
+
+  @top + @height / 2
+}
 
 pub fn Column.right(self) -> Int { @left + @width }
 

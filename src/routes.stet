@@ -16,6 +16,10 @@ pub fn span_of(chart: Page, ribbon: Ribbon) -> Span {
   }
 }
 
+spec fn is_beside(point: Point, edge: Int, card: Card) -> Bool {
+  point.x == edge and card.top <= point.y <= card.top + card.height
+}
+
 // From one point to the next, a ribbon goes straight across a panel's edge, and beside no card.
 spec fn crosses_clear(before: Point, after: Point, edge: Int, cards: [Card]) -> Bool {
   before.x < edge < after.x and before.y == after.y and misses_every_card(before.y, cards)
@@ -44,6 +48,12 @@ pub fn Router.new() -> Router { Router { gap_of: Map(), taken: Set() } }
 pub fn Router.route(edit self, chart: Page, ribbon: Ribbon, tag: Text?) -> List<Point> {
   proved require holds_every_card(chart)
   claim passes_clear(result, chart, ribbon.from.book + 1, ribbon.to.book)
+
+  // It starts beside one of the ribbon's own cards, and ends beside the other.
+  spec from = chart.columns[ribbon.from.book]
+  spec to = chart.columns[ribbon.to.book]
+  claim is_beside(result[0], from.left + from.width, from.cards[ribbon.from.index])
+  claim is_beside(result[result.size - 1], to.left, to.cards[ribbon.to.index])
 
   span = span_of(chart, ribbon)
   var points: List<Point> = [Point { x: span.x1, y: span.y1 }]
@@ -91,7 +101,18 @@ fn Router.take_gap(edit self, tag: Text?, edge: Int, wanted: Int, count: Int) ->
 }
 
 fn Router.nearest_free(self, edge: Int, wanted: Int, count: Int) -> Int? {
+  require 0 <= wanted < count
+  claim if result is some(gap) {
+    0 <= gap < count and not @taken.has((edge, gap))
+  } else {
+    every gap in 0..count { @taken.has((edge, gap)) }
+  }
+
   for distance in 0..count {
+    invariant every gap in 0..count {
+      if wanted - distance < gap < wanted + distance { @taken.has((edge, gap)) }
+    }
+
     for gap in [wanted - distance, wanted + distance] {
       if 0 <= gap < count and not @taken.has((edge, gap)) { return gap }
     }
