@@ -1,5 +1,5 @@
 import ./ribbons as joining
-import ./samples { Letter, books_of, generated_books }
+import ./samples { Letter, books_of, common_length, generated_books }
 
 fn rows_of(words: Str) -> List<List<Int>> {
   books = books_of(words)
@@ -33,18 +33,6 @@ test "episodes that the earlier books don't relate follow a later book's order" 
 test "of two equal runs, the one that carries on a band is level" {
   expect rows_of("a ab ba") == [[1], [1, 2], [0, 1]]
   expect rows_of("a ba ab") == [[1], [0, 1], [1, 2]]
-}
-
-fn common_length(left: Book, right: Book) -> Int {
-  var lengths = List.filled(left.episodes.size + 1, List.filled(right.episodes.size + 1, 0))
-  for i, one in left.episodes {
-    for j, other in right.episodes {
-      step = if one.tag is not none and one.tag == other.tag { 1 } else { 0 }
-      lengths[i + 1][j + 1] = max(lengths[i][j] + step, max(lengths[i][j + 1], lengths[i + 1][j]))
-    }
-  }
-
-  lengths[left.episodes.size][right.episodes.size]
 }
 
 test "two books are leveled on a longest common run" (left: List<Letter>, right: List<Letter>) {

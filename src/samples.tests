@@ -1,4 +1,4 @@
-// Short ways to write books in tests.
+// Short ways to write books in tests, and a plain way to compare two.
 import ./story { Book, Episode }
 
 // Each word is a book, and each letter is an episode with that tag. A dot has no tag.
@@ -28,4 +28,17 @@ pub fn generated_books(drawn: [List<Letter>]) -> List<Book> {
   })
 
   books_of(words.join(" "))
+}
+
+// The length of the longest run of tags that both books have in the same order.
+pub fn common_length(left: Book, right: Book) -> Int {
+  var lengths = List.filled(left.episodes.size + 1, List.filled(right.episodes.size + 1, 0))
+  for i, one in left.episodes {
+    for j, other in right.episodes {
+      step = if one.tag is not none and one.tag == other.tag { 1 } else { 0 }
+      lengths[i + 1][j + 1] = max(lengths[i][j] + step, max(lengths[i][j + 1], lengths[i + 1][j]))
+    }
+  }
+
+  lengths[left.episodes.size][right.episodes.size]
 }
