@@ -4,8 +4,12 @@
 - **How does a teacher say that episodes are parallel?** The spec doesn't say. Here they give them
   the same tag. So parallels come in sets: if A goes with B and B goes with C, then A goes with C.
 - **What is the week's lesson?** Here it's one or more episodes, each with all of its parallels.
-- **Should a handout fit on one sheet?** Every episode has to appear, so it's one picture that grows
-  with the outline. Nothing is cropped or split into pages.
+- **Should a handout fit on one sheet?** Every episode has to appear, so it's one picture, and nothing
+  is cropped or split into pages. A browser shrinks it to fit a window or a sheet, so all four
+  Gospels print too small to read. The alternative is a fixed size, which takes about six sheets.
+- **Should a crowd of curves get more room?** Columns are always the same distance apart, and curves
+  have six colors. With all of Matthew and Luke, dozens overlap and are hard to follow. The
+  alternatives are a wider picture, or a number on each card that its parallels share.
 - **What if more tags curve past a book than it has gaps between rows?** That takes five books or
   more, and a lot of rearranging. Here the extra curves share gaps, where they can look joined. The
   alternative is to add empty rows for them.
@@ -34,8 +38,9 @@
 - A curve goes behind a book, and comes out again, through a gap above or below a row. A doublet's
   curves share a gap. Those with different tags don't, unless every gap is taken.
 - Unrelated episodes may share a row. Only a ribbon says that two are parallel.
-- A reference loses the spaces around it, and can't contain `|`. It's never wrapped or cut short, so
-  its column grows to fit. An episode's title may be blank, but its first `|` is required.
+- A reference loses the spaces around it, and can't contain `|`. On its card it's never wrapped or
+  cut short, so its column grows to fit. The lesson's banner may wrap it at a space.
+- An episode's title may be blank, but its first `|` is required.
 - Invisible characters, such as a zero-width space, never change what a line means. A tag that has
   nothing else is blank. They're kept in the text that's drawn.
 - After the first book's name, any line with a `|` that isn't a comment is an episode, even if it
