@@ -1,15 +1,6 @@
 # Notes
 
 ## Open questions
-- **How does a teacher say that episodes are parallel?** The spec doesn't say. Here they give them
-  the same tag. So parallels come in sets: if A goes with B and B goes with C, then A goes with C.
-- **What is the week's lesson?** Here it's one or more episodes, each with all of its parallels.
-- **Should a handout fit on one sheet?** Every episode has to appear, so it's one picture, and nothing
-  is cropped or split into pages. A browser shrinks it to fit a window or a sheet, so all four
-  Gospels print too small to read. The alternative is a fixed size, which takes about six sheets.
-- **Should a crowd of curves get more room?** Columns are always the same distance apart, and curves
-  have six colors. With all of Matthew and Luke, dozens overlap and are hard to follow. The
-  alternatives are a wider picture, or a number on each card that its parallels share.
 - **What if more tags curve past a book than it has gaps between rows?** That takes five books or
   more, and a lot of rearranging. Here the extra curves share gaps, where they can look joined. The
   alternative is to add empty rows for them.
@@ -22,8 +13,21 @@
 5. A ribbon that passes a book goes behind it, and never seems to join one of its episodes.
 6. The week's lesson is highlighted in every book that tells it, and nothing else is.
 7. Saving a handout never destroys my outline.
+8. Two cards have the same number only if I marked them as parallel, and both ends of every curve
+   have the same number.
 
 ## Other rules
+- Parallels are sets with one tag. If A goes with B and B goes with C, then A goes with C.
+- The week's lesson is the episodes that are named, each with all of its parallels.
+- The whole handout is one picture, however long it is. Nothing is cropped or split into pages.
+- Columns are always the same distance apart, however many curves run between them.
+- A tag gets a number if at least one of its ribbons is a curve. Every card with that tag shows it,
+  even one whose own ribbons are level, and both tellings of a doublet. No other card has a number.
+- Numbers run 1, 2, 3 and so on, in the order that their tags first appear, reading down the
+  leftmost column as drawn and then down each next one.
+- A number is dark on light, in a small outlined badge at its card's top right. It stays on the card
+  and covers no text, so a column grows if a reference would reach it.
+- The legend explains the badge just when the handout has one.
 - Two books are alike by the share of their episodes that are parallel, and equally by the share
   that's in common order. Every column order is tried for up to eight books. With more, the typed
   order is improved until reversing a stretch of columns no longer helps.
@@ -32,7 +36,8 @@
 - A book may use a tag twice, for a doublet. Each telling is joined to the neighboring books'
   tellings, but never to the other one in its own book.
 - A tag that only one book uses gets a warning, and its episodes are drawn as unique.
-- The lesson never changes the columns or the rows, so they stay the same from week to week.
+- The lesson never changes the columns, the rows or the numbers, so they stay the same from week to
+  week.
 - If a lesson's name fits several episodes, as when a book has one reference twice, it names all.
 - A lesson that names nothing is refused. A blank `lesson:` line is ignored.
 - A curve goes behind a book, and comes out again, through a gap above or below a row. A doublet's
