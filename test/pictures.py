@@ -312,6 +312,11 @@ check(lettered_outline("aedcb le bkial"), ["a", "e"], "--keep-order")
 # The lesson's two parts both pass the middle book, and swap places as they do.
 check(lettered_outline("abdec cdye ecdba"), ["a", "b"], "--keep-order")
 
+# Eight tags curve past the middle book, and five rows only have six gaps.
+five_books = lettered_outline("abxcd efxgh x dcxba hgxfe")
+check(five_books, ["a", "g"], "--keep-order")
+check(five_books, [], "--keep-order")
+
 for seed in range(300):
     print("seed", seed)
     rng = random.Random(seed)
