@@ -6,8 +6,8 @@ import ./legend
 import ./lesson { Lesson }
 import ./lettering { Face }
 import ./page { Card, Column, Page, card_padding, holds_every_card, panel_padding }
-import ./ribbons { Ribbon }
-import ./routes { Router, Span, span_of }
+import ./ribbons { Ribbon, tag_at }
+import ./routes { Router, Span, height_at, span_of }
 import ./story { Book, Place }
 
 const margin = 32
@@ -89,12 +89,32 @@ fn draw_chart(handout: Handout) -> Html {
   "{paths}{panels}{ends}{draw_books(handout)}"
 }
 
+// At each edge of each book that both pass, there's space between the two.
+spec fn stay_apart(one: Strand, other: Strand) -> Bool {
+  every book in one.ribbon.from.book + 1..one.ribbon.to.book {
+    if other.ribbon.from.book < book < other.ribbon.to.book {
+      every side in 0..2 {
+        distance = height_at(one.points, one.ribbon, book, side)
+          - height_at(other.points, other.ribbon, book, side)
+        2 * distance.abs() > one.stroke.thickness + other.stroke.thickness
+      }
+    }
+  }
+}
+
 // Returns the ribbons from back to front.
 fn Handout.strands(self) -> List<Strand> {
   proved require holds_every_card(@chart)
   claim is_permutation(result.map(strand => strand.ribbon), @ribbons)
   claim every strand in result {
     (strand.stroke.color == drawing.lesson_color) == @lesson.places.has(strand.ribbon.from)
+  }
+
+  // Ribbons are horizontal at a book's edge, so two that touched there would merge and not cross.
+  claim every one in result {
+    every other in result {
+      tag_at(@books, one.ribbon.from) == tag_at(@books, other.ribbon.from) or stay_apart(one, other)
+    }
   }
 
   var strands = List<Strand>(), turns = Map<Text?, Int>(), router = Router.new()

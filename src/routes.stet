@@ -36,6 +36,11 @@ spec fn passes_clear(points: [Point], chart: Page, first: Int, end: Int) -> Bool
   }
 }
 
+// How far down a ribbon's route crosses a book that it passes. Side 0 is the left, and 1 the right.
+pub spec fn height_at(points: [Point], ribbon: Ribbon, book: Int, side: Int) -> Int {
+  points.get(1 + 4 * (book - ribbon.from.book - 1) + 2 * side)?.y else 0
+}
+
 // Keeps curves with different tags in different gaps. In one gap they would merge, and so seem to
 // join episodes that aren't parallel. Both fields go by the x of a panel's edge.
 pub type Router { gap_of: Map<(Int, Text?), Int>, taken: Set<(Int, Int)> }

@@ -275,6 +275,23 @@ def small_outline(rng):
     }
 
 
+# Each short book has a partner on the far side, which tells the same episodes in another order. One
+# episode is in nearly every book, and keeps them side by side. So there are many curves and few rows.
+def crowded_outline(rng):
+    left, right = [], []
+    for pair in range(rng.randint(2, 6)):
+        tags = [f"{pair}{letter}" for letter in rng.choices("abcdefgh", k=rng.randint(2, 6))]
+        at = len(tags) // 2
+        left.append(tags[:at] + ["x"] + tags[at:])
+        right.append(left[-1][::-1] if rng.random() < 0.8 else rng.sample(left[-1], len(tags)))
+    middle = [rng.choice([["x"], ["x"], ["x", ""], ["0a", "x"]]) for _ in range(rng.randint(0, 2))]
+    title = rng.choice(["", "A title"])
+    return {
+        f"Book {number}": [Episode(f"{at + 1}", title, tag) for at, tag in enumerate(tags)]
+        for number, tags in enumerate(left + middle + rng.sample(right, len(right)))
+    }
+
+
 # Up to three parts, each a tag or a book and a reference, and not always in the case as typed.
 def random_lesson(rng, books):
     lesson = []
@@ -322,6 +339,8 @@ for seed in range(300):
     rng = random.Random(seed)
     books = small_outline(rng)
     check(books, random_lesson(rng, books))
+    books = crowded_outline(rng)
+    check(books, random_lesson(rng, books), "--keep-order")
 
 # Both are far larger than the four Gospels taken verse by verse.
 for book_count, story_size in [(4, 5000), (66, 200)]:
