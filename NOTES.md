@@ -1,9 +1,7 @@
 # Notes
 
 ## Open questions
-- **What if more tags curve past a book than it has gaps between rows?** That takes five books or
-  more, and a lot of rearranging. Here the extra curves share gaps, where they can look joined. The
-  alternative is to add empty rows for them.
+None.
 
 ## Rules that must always hold
 1. Each book's episodes run down its column in the order that I typed them.
@@ -15,6 +13,7 @@
 7. Saving a handout never destroys my outline.
 8. Two cards have the same number only if I marked them as parallel, and both ends of every curve
    have the same number.
+9. Ribbons with different tags never merge, for any number of books.
 
 ## Other rules
 - Parallels are sets with one tag. If A goes with B and B goes with C, then A goes with C.
@@ -36,12 +35,14 @@
 - A book may use a tag twice, for a doublet. Each telling is joined to the neighboring books'
   tellings, but never to the other one in its own book.
 - A tag that only one book uses gets a warning, and its episodes are drawn as unique.
-- The lesson never changes the columns, the rows or the numbers, so they stay the same from week to
-  week.
+- The lesson never changes the columns, the rows (even the empty ones) or the numbers, so they stay
+  the same from week to week.
 - If a lesson's name fits several episodes, as when a book has one reference twice, it names all.
 - A lesson that names nothing is refused. A blank `lesson:` line is ignored.
 - A curve goes behind a book, and comes out again, through a gap above or below a row. A doublet's
-  curves share a gap. Those with different tags don't, unless every gap is taken.
+  curves share a gap. Those with different tags never do.
+- If more tags curve past one book than there are gaps, an empty row is added at the bottom for each
+  gap that's missing. A handout that has enough gaps gets no extra room.
 - Unrelated episodes may share a row. Only a ribbon says that two are parallel.
 - A reference loses the spaces around it, and can't contain `|`. On its card it's never wrapped or
   cut short, so its column grows to fit. The lesson's banner may wrap it at a space.

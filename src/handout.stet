@@ -5,7 +5,7 @@ import ./header { Header }
 import ./legend
 import ./lesson { Lesson }
 import ./lettering { Face }
-import ./page { Card, Column, Page, card_padding, holds_every_card, panel_padding }
+import ./page { Card, Column, Page, card_padding, holds_every_card, is_in_rows, panel_padding }
 import ./ribbons { Ribbon, tag_at }
 import ./routes { Router, Span, height_at, span_of }
 import ./story { Book, Place }
@@ -30,7 +30,7 @@ data Strand { ribbon: Ribbon, points: List<Point>, is_level: Bool, is_lesson: Bo
 data Sheet { width: Int, height: Int, chart_left: Int, chart_top: Int, legend_top: Int }
 
 pub fn draw(handout: Handout) -> Text {
-  proved require holds_every_card(handout.chart)
+  proved require holds_every_card(handout.chart) and is_in_rows(handout.chart)
 
   top = header.draw(
     handout.title,
@@ -79,7 +79,7 @@ fn sheet_for(top: Header, chart: Page) -> Sheet {
 // The order of these layers is what puts a ribbon behind the books that it passes. Each column's
 // panel veils every ribbon, and only a ribbon's two ends are drawn again over the panels.
 fn draw_chart(handout: Handout) -> Html {
-  proved require holds_every_card(handout.chart)
+  proved require holds_every_card(handout.chart) and is_in_rows(handout.chart)
 
   chart = handout.chart
   strands = handout.strands()
@@ -102,9 +102,26 @@ spec fn stay_apart(one: Strand, other: Strand) -> Bool {
   }
 }
 
+// It keeps to its lane, and is thin enough for it.
+spec fn fits_lane(strand: Strand, books: [Book], chart: Page, router: Router) -> Bool {
+  router.is_in_lane(chart, strand.ribbon, tag_at(books, strand.ribbon.from), strand.points)
+    and strand.stroke.thickness <= if chart.is_level(strand.ribbon) { 20 } else { 14 }
+}
+
+proof fn lanes_are_apart(one: Strand, other: Strand, books: [Book], chart: Page, router: Router) {
+  require holds_every_card(chart) and is_in_rows(chart)
+  require fits_lane(one, books, chart, router) and fits_lane(other, books, chart, router)
+  require tag_at(books, one.ribbon.from) != tag_at(books, other.ribbon.from)
+  claim stay_apart(one, other)
+
+  page.middles_are_clear(chart, one.ribbon.from, one.ribbon.to)
+  page.middles_are_clear(chart, other.ribbon.from, other.ribbon.to)
+  page.middles_are_clear(chart, one.ribbon.from, other.ribbon.from)
+}
+
 // Returns the ribbons from back to front.
 fn Handout.strands(self) -> List<Strand> {
-  proved require holds_every_card(@chart)
+  proved require holds_every_card(@chart) and is_in_rows(@chart)
   claim is_permutation(result.map(strand => strand.ribbon), @ribbons)
   claim every strand in result {
     (strand.stroke.color == drawing.lesson_color) == @lesson.places.has(strand.ribbon.from)
@@ -119,6 +136,8 @@ fn Handout.strands(self) -> List<Strand> {
 
   var strands = List<Strand>(), turns = Map<Text?, Int>(), router = Router.new()
   for ribbon in @ribbons {
+    invariant every strand in strands { fits_lane(strand, @books, @chart, router) }
+
     tag = story.episode(@books, ribbon.from).tag
     points = router.route(@chart, ribbon, tag)
     is_level = @chart.is_level(ribbon)
@@ -139,6 +158,16 @@ fn Handout.strands(self) -> List<Strand> {
       is_lesson,
       stroke: Stroke { color, thickness },
     })
+  }
+
+  prove every one in strands {
+    every other in strands {
+      if tag_at(@books, one.ribbon.from) != tag_at(@books, other.ribbon.from) {
+        stay_apart(one, other)
+      }
+    }
+  } by {
+    lanes_are_apart(one, other, @books, @chart, router)
   }
 
   strands.sorted_by(strand => (not strand.is_level, strand.is_lesson))

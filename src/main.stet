@@ -8,6 +8,7 @@ import ./lesson { is_taught }
 import ./outline
 import ./page { disagree, shows }
 import ./ribbons { Ribbon, is_called_for }
+import ./routes
 import ./rows
 import ./story { Place }
 
@@ -114,12 +115,14 @@ fn draw(typed: outline.Outline, options: Options) -> Text {
   }
 
   found = ribbons.find(books)
+  row_of = rows.assign(books, found)
+  curves = rows.curves(found, row_of)
   handout.draw(handout.Handout {
     title: typed.title else "Parallel stories",
     books,
     ribbons: found,
     lesson: highlighted,
-    chart: page.lay_out(books, rows.assign(books, found)),
+    chart: page.lay_out(books, row_of, routes.gaps_needed(books, curves)),
   })
 }
 

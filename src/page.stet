@@ -8,7 +8,11 @@ pub const card_padding = 7    // between a card's edge and its text
 pub const panel_padding = 10  // between a column's edge and its cards
 const usual_text_width = 160
 const row_gap = 8
+const least_row_height = Face.reference.line_height + 2 * card_padding  // a card with no title
 const gutter = 120
+
+// Even an empty row is this tall, or the curves in the gaps above and below it would touch.
+type RowHeight = Int where it >= least_row_height
 
 pub data Card { top: Int, height: Int, reference: Text, title_lines: List<Text> }
 
@@ -28,6 +32,10 @@ pub fn Card.middle(self) -> Int {
 pub fn Column.right(self) -> Int { @left + @width }
 
 pub fn Page.card(self, place: Place) -> read Card { @columns[place.book].cards[place.index] }
+
+pub spec fn Page.has_card(self, place: Place) -> Bool {
+  place.book < @columns.size and place.index < @columns[place.book].cards.size
+}
 
 pub fn Page.is_level(self, ribbon: Ribbon) -> Bool {
   @card(ribbon.from).top == @card(ribbon.to).top
@@ -87,6 +95,44 @@ pub spec fn holds_every_card(page: Page) -> Bool {
   }
 }
 
+spec fn fills_row(card: Card, row: Int, gaps: [Int]) -> Bool {
+  0 <= row < gaps.size - 1
+    and card.top == gaps[row] + row_gap / 2
+    and card.top + card.height == gaps[row + 1] - row_gap / 2
+}
+
+spec fn fills_a_row(card: Card, gaps: [Int]) -> Bool {
+  any row: Int { fills_row(card, row, gaps) }
+}
+
+spec fn are_a_row_apart(gaps: [Int]) -> Bool {
+  every later in 0..gaps.size {
+    every earlier in 0..later { gaps[earlier] + least_row_height + row_gap <= gaps[later] }
+  }
+}
+
+// There's room for a card between any two gaps, and each card reaches from one gap to the next.
+pub spec fn is_in_rows(page: Page) -> Bool {
+  are_a_row_apart(page.gaps) and every column in page.columns {
+    every card in column.cards { fills_a_row(card, page.gaps) }
+  }
+}
+
+// A card's middle is half a row from any gap, and a whole row from that of a card in another row.
+pub proof fn middles_are_clear(page: Page, one: Place, other: Place) {
+  require is_in_rows(page) and page.has_card(one) and page.has_card(other)
+
+  spec card = page.card(one)
+  spec other_card = page.card(other)
+  spec pitch = least_row_height + row_gap
+  claim every gap in page.gaps { (card.middle() - gap).abs() >= pitch / 2 }
+  claim if card.top == other_card.top {
+    card.height == other_card.height
+  } else {
+    (card.middle() - other_card.middle()).abs() >= pitch
+  }
+}
+
 // Two books have both matches, and one has `first` earlier while the other doesn't.
 pub spec fn disagree(books: [Book], first: Ribbon, second: Ribbon) -> Bool {
   is_in(books, first.from)
@@ -100,27 +146,37 @@ pub spec fn disagree(books: [Book], first: Ribbon, second: Ribbon) -> Bool {
 }
 
 // `rows[book][index]` is the row that an episode goes in. Cards in one row have the same height.
-pub fn lay_out(books: [Book], rows: [List<Int>]) -> Page {
+// If there would be fewer than `least_gaps` gaps, empty rows are added at the bottom.
+pub fn lay_out(books: [Book], rows: [List<Int>], least_gaps: Size) -> Page {
   proved require keeps_order(books, rows)
   claim shows(result.columns, books)
-  claim holds_every_card(result)
+  claim holds_every_card(result) and is_in_rows(result)
+  claim result.gaps.size >= least_gaps
   claim every first: Ribbon, second: Ribbon {
     if disagree(books, first, second) { not (result.is_level(first) and result.is_level(second)) }
   }
 
   text_widths = books.map(book => text_width(book))
-  tops = row_tops(row_heights(books, rows, text_widths))
+  var heights = row_heights(books, rows, text_widths)
+  while heights.size + 1 < least_gaps { heights.push(least_row_height) }
+  tops = row_tops(heights)
+  gaps = tops.map(top => top - row_gap / 2)
 
   var columns = List<Column>()
   for at, book in books {
+    invariant every column in columns {
+      every card in column.cards { fills_a_row(card, gaps) }
+    }
+
     left = if columns.last() is some(previous) { previous.right() + gutter } else { 0 }
     width = text_widths[at] + 2 * (card_padding + panel_padding)
     cards = cards_of(book.episodes, rows[at], tops, text_widths[at])
+    prove every index, card in cards { fills_row(card, rows[at][index], gaps) }
     columns.push(Column { name: book.name, left, width, cards })
   }
 
   width = if columns.last() is some(last) { last.right() } else { 0 }
-  Page { columns, gaps: tops.map(top => top - row_gap / 2), width, height: tops[tops.size - 1] }
+  Page { columns, gaps, width, height: tops[tops.size - 1] }
 }
 
 // A column grows to fit whatever can't be wrapped, so that nothing is cut short.
@@ -136,14 +192,14 @@ fn text_width(book: Book) -> Int {
   width
 }
 
-fn row_heights(books: [Book], rows: [List<Int>], text_widths: [Int]) -> List<Size> {
-  var heights = List<Size>()
+fn row_heights(books: [Book], rows: [List<Int>], text_widths: [Int]) -> List<RowHeight> {
+  var heights = List<RowHeight>()
   for at, book in books {
     for index, episode in book.episodes {
       row = rows[at][index]
       title_height = Face.body.wrap(episode.title, text_widths[at]).size * Face.body.line_height
-      if row >= heights.size { heights.grow_to(row + 1, 0) }
-      heights[row] = max(heights[row], Face.reference.line_height + title_height + 2 * card_padding)
+      if row >= heights.size { heights.grow_to(row + 1, least_row_height) }
+      heights[row] = max(heights[row], least_row_height + title_height)
     }
   }
 
@@ -152,13 +208,14 @@ fn row_heights(books: [Book], rows: [List<Int>], text_widths: [Int]) -> List<Siz
 
 spec fn is_spaced(tops: [Int]) -> Bool {
   every later in 0..tops.size {
-    tops[later] >= 0 and every earlier in 0..later { tops[earlier] + row_gap <= tops[later] }
+    tops[later] >= 0
+      and every earlier in 0..later { tops[earlier] + least_row_height + row_gap <= tops[later] }
   }
 }
 
 // Returns the top of each row, and then the end of the last one.
-fn row_tops(heights: [Size]) -> List<Int> {
-  claim is_spaced(result)
+fn row_tops(heights: [RowHeight]) -> List<Int> {
+  claim is_spaced(result) and result.size == heights.size + 1
 
   var tops: List<Int> = [0]
   for row, height in heights { tops.push(tops[row] + height + row_gap) }
@@ -170,6 +227,13 @@ fn cards_of(episodes: [Episode], rows: [Int], tops: [Int], width: Int) -> List<C
   proved require rows.size == episodes.size and is_rising(rows) and is_spaced(tops)
   claim shows_in_order(result, episodes) and are_apart(result)
   claim if tops.last() is some(end) { lie_within(result, end) }
+  claim every index, card in result {
+    row = rows[index]
+    row + 1 < tops.size
+      and card.top == tops[row]
+      and card.top + card.height + row_gap == tops[row + 1]
+  }
+
   claim every top in tops { misses_every_card(top - row_gap / 2, result) }
 
   var cards = List<Card>()

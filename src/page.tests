@@ -3,7 +3,7 @@ fn book_of(reference: Str, title: Str) -> Book {
 }
 
 test "a long title makes its whole row taller" {
-  page = lay_out([book_of("1", "Short"), book_of("1", "Many words ".repeat(9))], [[0], [0]])
+  page = lay_out([book_of("1", "Short"), book_of("1", "Many words ".repeat(9))], [[0], [0]], 0)
   [short, long] = page.columns.map(column => column.cards[0]) else panic("there are two books")
   expect long.title_lines.size > 2
   expect short.height == long.height and long.height > 15 * long.title_lines.size
@@ -11,7 +11,13 @@ test "a long title makes its whole row taller" {
 
 test "a reference or a word that can't be wrapped makes its column wider" {
   long = "5:1-12;".repeat(12)
-  page = lay_out([each(book_of(long, ""), book_of("1", long)), book_of("1", "")], [[0], [0]])
+  page = lay_out([each(book_of(long, ""), book_of("1", long)), book_of("1", "")], [[0], [0]], 0)
   expect page.columns[0].width > Face.body.width(long)
   expect page.columns[0].right() < page.columns[1].left
+}
+
+test "empty rows are only added for the gaps that are missing" {
+  (least_gaps, count) = each((0, 2), (2, 2), (3, 3), (4, 4))
+  page = lay_out([book_of("1", "Short")], [[0]], least_gaps)
+  expect page.gaps == [-4, 48, 85, 122][..count] and page.height == page.gaps[count - 1] + 4
 }

@@ -2,6 +2,7 @@
 import ./drawing { Point }
 import ./page { Card, Page, holds_every_card, misses_every_card, panel_padding }
 import ./ribbons { Ribbon }
+import ./story { Book }
 
 // Where a ribbon leaves one column's panel, and where it enters the other's.
 pub data Span { x1: Int, y1: Int, x2: Int, y2: Int }
@@ -41,11 +42,57 @@ pub spec fn height_at(points: [Point], ribbon: Ribbon, book: Int, side: Int) -> 
   points.get(1 + 4 * (book - ribbon.from.book - 1) + 2 * side)?.y else 0
 }
 
+// A page needs a gap for each tag that curves past one book.
+pub fn gaps_needed(books: [Book], curves: [Ribbon]) -> Size {
+  var passing = List.filled(books.size, Set<Text?>())
+  for curve in curves {
+    tag = story.episode(books, curve.from).tag
+    for book in curve.from.book + 1..curve.to.book { passing[book].add(tag) }
+  }
+
+  passing.map(tags => tags.size).max() else 0
+}
+
 // Keeps curves with different tags in different gaps. In one gap they would merge, and so seem to
 // join episodes that aren't parallel. Both fields go by the x of a panel's edge.
 pub type Router { gap_of: Map<(Int, Text?), Int>, taken: Set<(Int, Int)> }
+  claim every key, gap in @gap_of { @taken.has((key.0, gap)) }
+  claim every edge: Int, one: Text?, other: Text? {
+    if @gap_of.get((edge, one)) is some(gap) and @gap_of.get((edge, other)) == gap { one == other }
+  }
 
 pub fn Router.new() -> Router { Router { gap_of: Map(), taken: Set() } }
+
+spec fn Router.keeps_gaps_of(self, earlier: Router) -> Bool {
+  every key, gap in earlier.gap_of { @gap_of.get(key) == gap }
+}
+
+spec fn Router.gave_gap_to(self, tag: Text?, edge: Int, y: Int, gaps: [Int]) -> Bool {
+  @gap_of.get((edge, tag)) is some(gap) and gaps.get(gap) == y
+}
+
+// A level ribbon passes each book at its own cards' height, and a curve through its tag's gaps.
+pub spec fn Router.is_in_lane(
+  self,
+  chart: Page,
+  ribbon: Ribbon,
+  tag: Text?,
+  points: [Point],
+) -> Bool {
+  chart.has_card(ribbon.from)
+    and chart.has_card(ribbon.to)
+    and every book in ribbon.from.book + 1..ribbon.to.book {
+      column = chart.columns[book]
+      (left, right) = (height_at(points, ribbon, book, 0), height_at(points, ribbon, book, 1))
+      y = chart.card(ribbon.from).middle()
+      if y == chart.card(ribbon.to).middle() {
+        left == y and right == y and misses_every_card(y, column.cards)
+      } else {
+        @gave_gap_to(tag, column.left, left, chart.gaps)
+          and @gave_gap_to(tag, column.left + column.width, right, chart.gaps)
+      }
+    }
+}
 
 // Returns the ribbon's start, two points for each edge of each book that it passes, and its end.
 // If it crossed an edge beside a card, it could run into the end of that card's own ribbon, and so
@@ -53,6 +100,7 @@ pub fn Router.new() -> Router { Router { gap_of: Map(), taken: Set() } }
 pub fn Router.route(edit self, chart: Page, ribbon: Ribbon, tag: Text?) -> List<Point> {
   proved require holds_every_card(chart)
   claim passes_clear(result, chart, ribbon.from.book + 1, ribbon.to.book)
+  claim @is_in_lane(chart, ribbon, tag, result) and @keeps_gaps_of(old self)
 
   // It starts beside one of the ribbon's own cards, and ends beside the other.
   spec from = chart.columns[ribbon.from.book]
@@ -82,7 +130,12 @@ fn Router.crossing(
   gaps: [Int],
 ) -> [Point; 2] {
   proved require every gap in gaps { misses_every_card(gap, cards) }
-  claim crosses_clear(result[0], result[1], edge, cards)
+  claim crosses_clear(result[0], result[1], edge, cards) and @keeps_gaps_of(old self)
+  claim if span.y1 == span.y2 {
+    result[0].y == span.y1
+  } else {
+    @gave_gap_to(tag, edge, result[0].y, gaps)
+  }
 
   Span { x1, y1, x2, y2 } = span
   var y = y1 + (y2 - y1) * (edge - x1) / (x2 - x1)
@@ -96,10 +149,13 @@ fn Router.crossing(
   [Point { x: edge - panel_padding, y }, Point { x: edge + panel_padding, y }]
 }
 
-// A tag takes one gap, even for a doublet. So gaps can only run out, and be shared, at a book that
-// has at least two others on each side.
+// A tag takes one gap, even for a doublet.
 fn Router.take_gap(edit self, tag: Text?, edge: Int, wanted: Int, count: Int) -> Int {
-  gap = @gap_of.get((edge, tag)) else @nearest_free(edge, wanted, count) else wanted
+  claim @gap_of.get((edge, tag)) == result and @keeps_gaps_of(old self)
+
+  if @gap_of.get((edge, tag)) is some(gap) { return gap }
+
+  gap = @nearest_free(edge, wanted, count) else panic("a page has the gaps that its curves need")
   @gap_of[(edge, tag)] = gap
   @taken.add((edge, gap))
   gap

@@ -1,3 +1,6 @@
+import ./rows
+import ./samples { books_of }
+
 fn card_at(top: Int) -> Card { Card { top, height: 44, reference: "1", title_lines: [] } }
 
 // Where a curve that's heading for `wanted` crosses the edge of a book whose third row is empty.
@@ -20,10 +23,24 @@ test "a gap is kept for one tag, at one edge" {
   expect router.crosses_at("b", 48, edge: 300) == 48
 }
 
-test "tags only share a gap once every gap is taken" {
+test "as many tags as there are gaps each get their own" {
   wanted = each(-4, 100, 204)
   var router = Router.new(), used = Set<Int>()
   for tag in 0..5 { used.add(router.crosses_at("{tag}", wanted)) }
   expect used.size == 5
-  expect router.crosses_at("one more", wanted) == wanted
 }
+
+fn gaps_for(words: Str) -> Int {
+  books = books_of(words)
+  found = ribbons.find(books)
+  gaps_needed(books, rows.curves(found, rows.assign(books, found)))
+}
+
+test "a gap is needed for each tag that curves past the most crowded book" {
+  expect gaps_for("abxcd efxgh x dcxba hgxfe") == 8
+  expect gaps_for("axy xy xya") == 1
+}
+
+test "a doublet needs one gap" { expect gaps_for("aaxyz xyz xyzaa") == 1 }
+test "a level ribbon needs no gap" { expect gaps_for("ab . ab") == 0 }
+test "a curve between neighbors needs no gap" { expect gaps_for("ab ba") == 0 }

@@ -31,6 +31,13 @@ pub fn assign(books: [Book], ribbons: [Ribbon]) -> List<List<Int>> {
   stack(books, bands)
 }
 
+// Returns the ribbons whose ends are in different rows.
+pub fn curves(ribbons: [Ribbon], rows: [List<Int>]) -> List<Ribbon> {
+  ribbons.filter(ribbon => {
+    rows[ribbon.from.book][ribbon.from.index] != rows[ribbon.to.book][ribbon.to.index]
+  })
+}
+
 // Levels as many as it can of the ribbons into one book. `rows` covers the books to its left.
 fn level_book(edit bands: Bands, arriving: [Ribbon], rows: [List<Int>]) {
   // Among the longest runs, this prefers the one that carries on the widest bands.

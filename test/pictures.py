@@ -214,6 +214,27 @@ def check_ribbons_stay_apart(panels, joins):
             assert tag == next_tag or y + reach < next_y - next_reach, (edge, y, tag, next_tag)
 
 
+# The rows follow one another closely. Below them is an empty row for each gap that they lack, where
+# a book needs a gap for each tag that curves past it.
+def check_added_room(panels, cards, joins):
+    rows = sorted({(card.top, card.bottom) for card in cards})
+    assert rows[0][0] == 0 and all(below[0] - above[1] == 8 for above, below in zip(rows, rows[1:]))
+
+    curves = [(start, end) for start, end, *_ in joins if start.top != end.top]
+    needed = max(
+        len({start.episode.tag for start, end in curves if start.column < passed < end.column})
+        for passed in range(len(panels))
+    )
+    empty_rows = max(0, needed - (len(rows) + 1))
+    assert panels[0].bottom == rows[-1][1] + 10 + 37 * empty_rows, (panels[0], rows[-1], needed)
+
+
+# Returns where everything in the chart is, whatever its color and thickness.
+def positions(chart):
+    keys = "x", "y", "width", "height", "d"
+    return {(shape.text, *(shape.get(key) for key in keys)) for shape in chart.iter()}
+
+
 def name_key(name):
     return " ".join(name.lower().split())
 
@@ -249,6 +270,10 @@ def check(books, lesson, *options):
     check_ends(chart, panels, joins)
     check_passing_curves(panels, cards, joins)
     check_ribbons_stay_apart(panels, joins)
+    check_added_room(panels, cards, joins)
+    if lesson:
+        *_, plain_chart, _ = draw(books, [], options)
+        assert positions(chart) == positions(plain_chart)
 
     joined = {card for pair in pairs for card in pair}
     for card in cards:
