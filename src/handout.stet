@@ -1,5 +1,6 @@
 // Draws the handout as SVG.
 import markup
+import ./badge
 import ./drawing { CardStyle, Point, Stroke, curve, frame, ink, label }
 import ./header { Header }
 import ./legend
@@ -12,6 +13,7 @@ import ./story { Book, Place }
 
 const margin = 32
 const name_height = 42  // the part of a column that's above its first row
+const badge_drop = 5    // puts a badge beside its card's reference, and above the title
 const narrowest = 560   // leaves room for the header and the legend when there are few books
 
 // `books` and the chart's columns are in the same order.
@@ -226,14 +228,20 @@ claim every is_joined: Bool, is_lesson: Bool {
 }
 
 fn draw_card(column: Column, card: Card, style: CardStyle) -> Html {
-  left = column.left + panel_padding
-  edge = frame(style, left, card.top, column.width - 2 * panel_padding, card.height)
+  (left, right) = (column.left + panel_padding, column.right() - panel_padding)
+  edge = frame(style, left, card.top, right - left, card.height)
   var top = card.top + card_padding
   var lines: List<Html> = [label(:reference, left + card_padding, top, card.reference)]
   top += Face.reference.line_height
   for line in card.title_lines {
     lines.push(label(:body, left + card_padding, top, line))
     top += Face.body.line_height
+  }
+
+  if card.number is some(number) {
+    lines.push(
+      badge.draw(number, right - card_padding - badge.width(number), card.top + badge_drop)
+    )
   }
 
   "<g class=\"episode {style.name}\">\n{edge}{lines}</g>\n"

@@ -8,6 +8,7 @@ pub table Face | size: Int | is_bold: Bool | line_height: Int {
   book         | 17        | true          | 22
   reference    | 12        | true          | 15
   body         | 12        | false         | 15
+  number       | 11        | true          | 14
 }
 
 // In hundredths of the font's size.

@@ -5,6 +5,7 @@ import system
 import ./columns
 import ./handout
 import ./lesson { is_taught }
+import ./numbers
 import ./outline
 import ./page { disagree, shows }
 import ./ribbons { Ribbon, is_called_for }
@@ -122,7 +123,12 @@ fn draw(typed: outline.Outline, options: Options) -> Text {
     books,
     ribbons: found,
     lesson: highlighted,
-    chart: page.lay_out(books, row_of, routes.gaps_needed(books, curves)),
+    chart: page.lay_out(
+      books,
+      row_of,
+      routes.gaps_needed(books, curves),
+      numbers.assign(books, curves),
+    ),
   })
 }
 

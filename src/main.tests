@@ -75,6 +75,87 @@ test "the legend only mentions a lesson if there is one" with scenarios {
   })
 }
 
+// Lists the references on the cards that have a number, each with that number.
+fn badges(svg: Str) -> Text {
+  var found = List<Text>()
+  for card in svg.split_text("<g class=\"episode ") {
+    (_, some(rest)) = card.cut_text("</g>").0.cut_text("class=\"badge\"") else continue
+    found.push("{first_text(card)}={first_text(rest)}")
+  }
+
+  found.join(" ")
+}
+
+fn first_text(svg: Str) -> Str {
+  svg.cut_text("</text>").0.cut_last('>').1 else panic("it has text")
+}
+
+test "numbers the cards of each tag that has a curve, whatever the lesson" with scenarios {
+  input = ["abxcd", "efxgh", "x", "dcxba", "hgxfe"]
+    .map(book => {
+      "[{book}]\n" + book.char_list().map(tag => "{tag} | | {tag}\n").join("")
+    })
+    .join("")
+  arguments = each("- --keep-order", "- --keep-order --lesson a --lesson g")
+  with_tool(() => {
+    expect badges(run_command(arguments, input: input).stdout)
+      == "a=1 b=2 c=3 d=4 e=5 f=6 g=7 h=8 d=4 c=3 b=2 a=1 h=8 g=7 f=6 e=5"
+  })
+}
+
+const galilee: Str = embed "../examples/galilee.txt"
+
+test "numbers go by the columns as they're drawn, and not as they were typed" with scenarios {
+  with_tool(() => {
+    luke = "4:16-30=1 4:38-39=2 5:17-26=3 8:4-8=4"
+    mark = "1:29-31=2 2:1-12=3 4:1-9=4 6:1-6=1"
+    matthew = "8:14-15=2 9:1-8=3 13:1-9=4 13:53-58=1"
+    expect badges(run_command("-", input: galilee).stdout) == "{luke} {mark} {matthew}"
+  })
+}
+
+test "both tellings of a doublet show its number" with scenarios {
+  input = """
+    [Mark]
+    8:11-13 | Asking for a sign | sign
+    8:14-21 | The yeast | yeast
+    [Matthew]
+    12:38-42 | The sign of Jonah | sign
+    16:1-4 | Asking for a sign | sign
+    16:5-12 | The yeast | yeast
+    """
+  with_tool(() => {
+    expect badges(run_command("-", input: input).stdout) == "8:11-13=1 12:38-42=1 16:1-4=1"
+  })
+}
+
+test "a long reference is whole beside its number" with scenarios {
+  long = "4:1-11, 14-22, 31-37, 40-44 and 5:1-11, 27-32"
+  level = "x | x | x\ny | y | y\nz | z | z"
+  input =
+    "[A]\n{level}\n{long} | p | p\n[B]\nq | q | q\n{level}\n[C]\np | p | p\n{level}\nq | q | q"
+  with_tool(() => {
+    expect badges(run_command("- --keep-order", input: input).stdout) == "{long}=1 q=2 p=1 q=2"
+  })
+}
+
+const level_outline = """
+  [Mark]
+  4:1-9 | The sower | sower
+  4:26-29 | The growing seed
+  4:35-41 | Calming the storm | storm
+  [Luke]
+  8:4-8 | The sower | sower
+  8:22-25 | Calming the storm | storm
+  """
+
+test "a handout with no curves has no badge" with scenarios {
+  with_tool(() => {
+    run = run_command("-", input: level_outline)
+    expect run.exit_code == 0 and not run.stdout.contains("badge")
+  })
+}
+
 test "typed text can't become markup" with scenarios {
   with_tool(() => {
     svg = run_command("-", input: "title: <b>\n[<b>]\n1 & <b> | <b>").stdout

@@ -1,5 +1,7 @@
 // Works out where each column and card goes, in pixels. Tops are measured from the first row.
+import ./badge
 import ./lettering { Face }
+import ./numbers { Numbers }
 import ./ribbons { Ribbon, is_in }
 import ./rows { is_rising, keeps_order }
 import ./story { Book, Episode, Place }
@@ -7,6 +9,7 @@ import ./story { Book, Episode, Place }
 pub const card_padding = 7    // between a card's edge and its text
 pub const panel_padding = 10  // between a column's edge and its cards
 const usual_text_width = 160
+const badge_gap = 8  // the least space between a reference and its badge
 const row_gap = 8
 const least_row_height = Face.reference.line_height + 2 * card_padding  // a card with no title
 const gutter = 120
@@ -14,7 +17,13 @@ const gutter = 120
 // Even an empty row is this tall, or the curves in the gaps above and below it would touch.
 type RowHeight = Int where it >= least_row_height
 
-pub data Card { top: Int, height: Int, reference: Text, title_lines: List<Text> }
+pub data Card {
+  top: Int,
+  height: Int,
+  reference: Text,
+  title_lines: List<Text>,
+  number: Int? = none,
+}
 
 // There's a card for each of the book's episodes.
 pub data Column { name: Text, left: Int, width: Int, cards: List<Card> }
@@ -147,7 +156,7 @@ pub spec fn disagree(books: [Book], first: Ribbon, second: Ribbon) -> Bool {
 
 // `rows[book][index]` is the row that an episode goes in. Cards in one row have the same height.
 // If there would be fewer than `least_gaps` gaps, empty rows are added at the bottom.
-pub fn lay_out(books: [Book], rows: [List<Int>], least_gaps: Size) -> Page {
+pub fn lay_out(books: [Book], rows: [List<Int>], least_gaps: Size, numbers: Numbers) -> Page {
   proved require keeps_order(books, rows)
   claim shows(result.columns, books)
   claim holds_every_card(result) and is_in_rows(result)
@@ -156,7 +165,7 @@ pub fn lay_out(books: [Book], rows: [List<Int>], least_gaps: Size) -> Page {
     if disagree(books, first, second) { not (result.is_level(first) and result.is_level(second)) }
   }
 
-  text_widths = books.map(book => text_width(book))
+  text_widths = books.map(book => text_width(book, numbers))
   var heights = row_heights(books, rows, text_widths)
   while heights.size + 1 < least_gaps { heights.push(least_row_height) }
   tops = row_tops(heights)
@@ -170,7 +179,7 @@ pub fn lay_out(books: [Book], rows: [List<Int>], least_gaps: Size) -> Page {
 
     left = if columns.last() is some(previous) { previous.right() + gutter } else { 0 }
     width = text_widths[at] + 2 * (card_padding + panel_padding)
-    cards = cards_of(book.episodes, rows[at], tops, text_widths[at])
+    cards = cards_of(book.episodes, rows[at], tops, text_widths[at], numbers)
     prove every index, card in cards { fills_row(card, rows[at][index], gaps) }
     columns.push(Column { name: book.name, left, width, cards })
   }
@@ -179,13 +188,19 @@ pub fn lay_out(books: [Book], rows: [List<Int>], least_gaps: Size) -> Page {
   Page { columns, gaps, width, height: tops[tops.size - 1] }
 }
 
-// A column grows to fit whatever can't be wrapped, so that nothing is cut short.
-fn text_width(book: Book) -> Int {
+// A column grows to fit whatever can't be wrapped, so that nothing is cut short or covered.
+fn text_width(book: Book, numbers: Numbers) -> Int {
   claim result >= usual_text_width
 
   var width = max(usual_text_width, Face.book.width(book.name))
   for episode in book.episodes {
-    width = max(width, Face.reference.width(episode.reference))
+    badge_room = if numbers.get(episode.tag) is some(number) {
+      badge_gap + badge.width(number)
+    } else {
+      0
+    }
+
+    width = max(width, Face.reference.width(episode.reference) + badge_room)
     for line in Face.body.wrap(episode.title, width) { width = max(width, Face.body.width(line)) }
   }
 
@@ -223,7 +238,13 @@ fn row_tops(heights: [RowHeight]) -> List<Int> {
   tops
 }
 
-fn cards_of(episodes: [Episode], rows: [Int], tops: [Int], width: Int) -> List<Card> {
+fn cards_of(
+  episodes: [Episode],
+  rows: [Int],
+  tops: [Int],
+  width: Int,
+  numbers: Numbers,
+) -> List<Card> {
   proved require rows.size == episodes.size and is_rising(rows) and is_spaced(tops)
   claim shows_in_order(result, episodes) and are_apart(result)
   claim if tops.last() is some(end) { lie_within(result, end) }
@@ -244,6 +265,7 @@ fn cards_of(episodes: [Episode], rows: [Int], tops: [Int], width: Int) -> List<C
       height: tops[row + 1] - tops[row] - row_gap,
       reference: episode.reference,
       title_lines: Face.body.wrap(episode.title, width),
+      number: numbers.get(episode.tag),
     })
   }
 

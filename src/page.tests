@@ -3,7 +3,8 @@ fn book_of(reference: Str, title: Str) -> Book {
 }
 
 test "a long title makes its whole row taller" {
-  page = lay_out([book_of("1", "Short"), book_of("1", "Many words ".repeat(9))], [[0], [0]], 0)
+  page =
+    lay_out([book_of("1", "Short"), book_of("1", "Many words ".repeat(9))], [[0], [0]], 0, Map())
   [short, long] = page.columns.map(column => column.cards[0]) else panic("there are two books")
   expect long.title_lines.size > 2
   expect short.height == long.height and long.height > 15 * long.title_lines.size
@@ -11,13 +12,29 @@ test "a long title makes its whole row taller" {
 
 test "a reference or a word that can't be wrapped makes its column wider" {
   long = "5:1-12;".repeat(12)
-  page = lay_out([each(book_of(long, ""), book_of("1", long)), book_of("1", "")], [[0], [0]], 0)
+  page =
+    lay_out([each(book_of(long, ""), book_of("1", long)), book_of("1", "")], [[0], [0]], 0, Map())
   expect page.columns[0].width > Face.body.width(long)
   expect page.columns[0].right() < page.columns[1].left
 }
 
 test "empty rows are only added for the gaps that are missing" {
   (least_gaps, count) = each((0, 2), (2, 2), (3, 3), (4, 4))
-  page = lay_out([book_of("1", "Short")], [[0]], least_gaps)
+  page = lay_out([book_of("1", "Short")], [[0]], least_gaps, Map())
   expect page.gaps == [-4, 48, 85, 122][..count] and page.height == page.gaps[count - 1] + 4
+}
+
+// The first episode has this reference and number, and the second has no number.
+fn width_with(reference: Str, number: Int?, other_reference: Str = "1") -> Int {
+  episodes = [Episode { reference, tag: "a" }, Episode { reference: other_reference }]
+  var numbers = Numbers()
+  if number is some(given) { numbers["a"] = given }
+  lay_out([Book { name: "Mark", episodes }], [[0, 1]], 0, numbers).columns[0].width
+}
+
+test "a column only widens for a badge if its reference would reach it" {
+  long = "5:1-12;".repeat(12)
+  expect width_with(long, none) < width_with(long, 1) < width_with(long, 100)
+  expect width_with("5:1-12", 100) == width_with("5:1-12", none)
+  expect width_with("5:1-12", 100, long) == width_with("5:1-12", none, long)
 }

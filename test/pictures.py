@@ -9,11 +9,12 @@ import xml.etree.ElementTree as tree
 from collections import namedtuple
 
 Episode = namedtuple("Episode", "reference title tag")
-Card = namedtuple("Card", "column book episode left right top bottom is_gold is_dashed")
+Card = namedtuple("Card", "column book episode left right top bottom is_gold is_dashed number")
 Join = namedtuple("Join", "start end color thickness curves")
 Box = namedtuple("Box", "left right top bottom")
 SVG = "{http://www.w3.org/2000/svg}"
 GOLD_CARD, GOLD_RIBBON, LEVEL_RIBBON = "#ffe58a", "#f2b705", "#b4cbe0"
+INK = "#22282f"
 
 
 def draw(books, lesson, options):
@@ -84,6 +85,20 @@ def check_nothing_is_cropped(svg):
         free = free._replace(top=max(box.bottom for box in boxes))
 
 
+# Returns the number on a card, or None, after checking that its badge is at the top right, above
+# the title. test/lettering.py checks that it misses the reference.
+def read_badge(frame, title, badges):
+    if not badges:
+        return None
+    ((outline, digits),) = badges
+    card, box = box_of(frame), box_of(outline)
+    corner = Box(card.right - 60, card.right - 4, card.top + 4, card.top + 24)
+    assert is_inside(box, corner) and is_inside(box, card) and card.right - box.right < 10
+    assert is_inside(box_of(digits), box) and all(box.bottom < box_of(line).top for line in title)
+    assert (outline.get("fill"), outline.get("stroke"), digits.get("fill")) == ("#fff", INK, None)
+    return int(digits.text)
+
+
 # Returns the cards, after checking that they show each episode once, in its book's order.
 def read_cards(chart, books):
     groups = of_class(chart, "book")
@@ -94,7 +109,9 @@ def read_cards(chart, books):
     for column, (name, group) in enumerate(zip(names, groups)):
         drawn = of_class(group, "episode")
         assert len(drawn) == len(books[name])
-        for episode, (frame, reference, *title) in zip(books[name], drawn):
+        for episode, shapes in zip(books[name], drawn):
+            badges = of_class(shapes, "badge")
+            frame, reference, *title = (shape for shape in shapes if shape not in badges)
             assert reference.text == episode.reference
             assert " ".join(line.text for line in title) == episode.title
             x, y, width, height = (int(frame.get(key)) for key in ("x", "y", "width", "height"))
@@ -103,7 +120,8 @@ def read_cards(chart, books):
                 assert y > cards[-1].bottom if cards[-1].column == column else x > cards[-1].right
             looks = frame.get("fill") == GOLD_CARD, frame.get("stroke-dasharray") != "none"
             assert (int(frame.get("stroke-width")) > 1) == (frame.get("fill") == GOLD_CARD)
-            cards.append(Card(column, name, episode, x, x + width, y, y + height, *looks))
+            number = read_badge(frame, title, badges)
+            cards.append(Card(column, name, episode, x, x + width, y, y + height, *looks, number))
     return cards
 
 
@@ -229,6 +247,16 @@ def check_added_room(panels, cards, joins):
     assert panels[0].bottom == rows[-1][1] + 10 + 37 * empty_rows, (panels[0], rows[-1], needed)
 
 
+# The tags that have a curve are counted from 1 as they're read, and only their cards have numbers.
+def check_numbers(cards, joins):
+    moved = {join.start.episode.tag for join in joins if join.start.top != join.end.top}
+    in_reading_order = sorted(cards, key=lambda card: (card.left, card.top))
+    tags = dict.fromkeys(card.episode.tag for card in in_reading_order if card.episode.tag in moved)
+    expected = {tag: at + 1 for at, tag in enumerate(tags)}
+    for card in cards:
+        assert card.number == expected.get(card.episode.tag), card
+
+
 # Returns where everything in the chart is, whatever its color and thickness.
 def positions(chart):
     keys = "x", "y", "width", "height", "d"
@@ -271,6 +299,7 @@ def check(books, lesson, *options):
     check_passing_curves(panels, cards, joins)
     check_ribbons_stay_apart(panels, joins)
     check_added_room(panels, cards, joins)
+    check_numbers(cards, joins)
     if lesson:
         *_, plain_chart, _ = draw(books, [], options)
         assert positions(chart) == positions(plain_chart)
