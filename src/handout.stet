@@ -41,6 +41,10 @@ pub fn draw(handout: Handout) -> Text {
     max(handout.chart.width, narrowest),
   )
   Sheet { width, height, chart_left, chart_top, legend_top } = sheet_for(top, handout.chart)
+  key = legend.draw(
+    has_lesson: not handout.lesson.places.is_empty(),
+    has_numbers: handout.chart.has_numbers(),
+  )
 
   svg: Html = """
     <svg xmlns="http://www.w3.org/2000/svg" viewBox="0 0 {width} {height}" font-family="Arial, Helvetica, 'Liberation Sans', sans-serif" fill="{ink}">
@@ -51,7 +55,7 @@ pub fn draw(handout: Handout) -> Text {
     <g class="chart" transform="translate({chart_left} {chart_top})">
     {draw_chart(handout)}</g>
     <g class="legend" transform="translate({margin} {legend_top})">
-    {legend.draw(has_lesson: not handout.lesson.places.is_empty())}</g>
+    {key}</g>
     </svg>
 
     """
@@ -75,7 +79,8 @@ fn sheet_for(top: Header, chart: Page) -> Sheet {
   chart_left = (width - chart.width) / 2
   chart_top = margin + top.height + name_height
   legend_top = chart_top + chart.height + 20
-  Sheet { width, height: legend_top + legend.height + margin, chart_left, chart_top, legend_top }
+  height = legend_top + legend.height(chart.has_numbers()) + margin
+  Sheet { width, height, chart_left, chart_top, legend_top }
 }
 
 // The order of these layers is what puts a ribbon behind the books that it passes. Each column's

@@ -1,12 +1,19 @@
 // Draws the key at the foot of the handout.
 import markup
+import ./badge
 import ./drawing { CardStyle, Point, Stroke, curve, frame, label }
 import ./lettering { Face }
 
-pub const height = 16
+const line_height = 16
+const line_gap = 10
 const swatch_width = 34
 
-pub fn draw(has_lesson: Bool) -> List<Html> {
+// The badge gets a line of its own, since the narrowest picture has no room for it on the first.
+pub fn height(has_numbers: Bool) -> Int {
+  if has_numbers { 2 * line_height + line_gap } else { line_height }
+}
+
+pub fn draw(has_lesson: Bool, has_numbers: Bool) -> List<Html> {
   var entries: List<(Html, Text)> = [
     (ribbon(8, 8, Stroke { color: drawing.level_color, thickness: 12 }), "Same order"),
     (ribbon(14, 2, Stroke { color: drawing.curve_colors[0], thickness: 5 }), "Different order"),
@@ -16,16 +23,26 @@ pub fn draw(has_lesson: Bool) -> List<Html> {
 
   var parts = List<Html>(), left = 0
   for (swatch, meaning) in entries {
-    text = label(:body, swatch_width + 8, 0, meaning)
-    parts.push("<g transform=\"translate({left} 0)\">\n{swatch}{text}</g>\n")
+    parts.push(entry(swatch, meaning, left, 0))
     left += swatch_width + Face.body.width(meaning) + 28
   }
 
+  if has_numbers {
+    sample = badge.draw(1, (swatch_width - badge.width(1)) / 2, 0)
+    meaning = "Episodes that move are numbered. Cards with the same number are parallel."
+    parts.push(entry(sample, meaning, 0, line_height + line_gap))
+  }
+
   parts
+}
+
+fn entry(swatch: Html, meaning: Str, left: Int, top: Int) -> Html {
+  text = label(:body, swatch_width + 8, 0, meaning)
+  "<g transform=\"translate({left} {top})\">\n{swatch}{text}</g>\n"
 }
 
 fn ribbon(start: Int, end: Int, stroke: Stroke) -> Html {
   curve([Point { x: 0, y: start }, Point { x: swatch_width, y: end }], stroke)
 }
 
-fn card(style: CardStyle) -> Html { frame(style, 0, 0, swatch_width, height) }
+fn card(style: CardStyle) -> Html { frame(style, 0, 0, swatch_width, line_height) }

@@ -156,6 +156,14 @@ test "a handout with no curves has no badge" with scenarios {
   })
 }
 
+test "the legend only explains the badge if a card has one" with scenarios {
+  with_tool(() => {
+    explanation = "Cards with the same number are parallel.<"
+    expect run_command("lake").stdout.contains(explanation)
+    expect not run_command("-", input: level_outline).stdout.contains(explanation)
+  })
+}
+
 test "typed text can't become markup" with scenarios {
   with_tool(() => {
     svg = run_command("-", input: "title: <b>\n[<b>]\n1 & <b> | <b>").stdout

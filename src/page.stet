@@ -46,6 +46,10 @@ pub spec fn Page.has_card(self, place: Place) -> Bool {
   place.book < @columns.size and place.index < @columns[place.book].cards.size
 }
 
+pub fn Page.has_numbers(self) -> Bool {
+  @columns.any(column => column.cards.any(card => card.number is not none))
+}
+
 pub fn Page.is_level(self, ribbon: Ribbon) -> Bool {
   @card(ribbon.from).top == @card(ribbon.to).top
 }

@@ -248,13 +248,14 @@ def check_added_room(panels, cards, joins):
 
 
 # The tags that have a curve are counted from 1 as they're read, and only their cards have numbers.
-def check_numbers(cards, joins):
+def check_numbers(cards, joins, legend):
     moved = {join.start.episode.tag for join in joins if join.start.top != join.end.top}
     in_reading_order = sorted(cards, key=lambda card: (card.left, card.top))
     tags = dict.fromkeys(card.episode.tag for card in in_reading_order if card.episode.tag in moved)
     expected = {tag: at + 1 for at, tag in enumerate(tags)}
     for card in cards:
         assert card.number == expected.get(card.episode.tag), card
+    assert any(of_class(entry, "badge") for entry in legend) == bool(moved)
 
 
 # Returns where everything in the chart is, whatever its color and thickness.
@@ -288,7 +289,7 @@ def check_lesson(lesson, header, cards, joins):
 def check(books, lesson, *options):
     svg = draw(books, lesson, options)
     check_nothing_is_cropped(svg)
-    *_, header, chart, _legend = svg
+    *_, header, chart, legend = svg
     cards = read_cards(chart, books)
     joins = read_joins(chart, cards)
     pairs = [(join.start, join.end) for join in joins]
@@ -299,7 +300,7 @@ def check(books, lesson, *options):
     check_passing_curves(panels, cards, joins)
     check_ribbons_stay_apart(panels, joins)
     check_added_room(panels, cards, joins)
-    check_numbers(cards, joins)
+    check_numbers(cards, joins, legend)
     if lesson:
         *_, plain_chart, _ = draw(books, [], options)
         assert positions(chart) == positions(plain_chart)
