@@ -5,10 +5,10 @@ import system
 import ./columns
 import ./handout
 import ./lesson { is_taught }
-import ./numbers
+import ./numbers { is_read_before }
 import ./outline
 import ./page { disagree, shows }
-import ./ribbons { Ribbon, is_called_for }
+import ./ribbons { Ribbon, is_called_for, tag_at }
 import ./routes
 import ./rows
 import ./story { Place }
@@ -94,6 +94,50 @@ fn draw(typed: outline.Outline, options: Options) -> Text {
       if disagree(made.books, first, second) {
         made.chart.card(first.from).middle() != made.chart.card(first.to).middle()
           or made.chart.card(second.from).middle() != made.chart.card(second.to).middle()
+      }
+    }
+  }
+
+  // Two cards have the same number only if they're parallel, and all of a card's parallels have it.
+  claim before handout.draw(made) {
+    every one: Place, other: Place {
+      if made.chart.number_at(one) is some(number) {
+        tag_at(made.books, one) is not none
+          and (made.chart.number_at(other) == number)
+            == (tag_at(made.books, other) == tag_at(made.books, one))
+      }
+    }
+  }
+
+  // Both ends of every curve have the same number.
+  claim before handout.draw(made) {
+    every ribbon in made.ribbons {
+      if not made.chart.is_level(ribbon) {
+        made.chart.number_at(ribbon.from) is some(number)
+          and made.chart.number_at(ribbon.to) == number
+      }
+    }
+  }
+
+  // A card only has a number if its tag has a curve, and the numbers count up from 1 as they're
+  // read.
+  claim before handout.draw(made) {
+    every place: Place {
+      if made.chart.number_at(place) is not none {
+        any ribbon in made.ribbons {
+          not made.chart.is_level(ribbon)
+            and tag_at(made.books, ribbon.from) == tag_at(made.books, place)
+        }
+      }
+    }
+  }
+
+  claim before handout.draw(made) {
+    every place: Place {
+      if made.chart.number_at(place) is some(number) and number != 1 {
+        any earlier: Place {
+          is_read_before(earlier, place) and made.chart.number_at(earlier) == number - 1
+        }
       }
     }
   }

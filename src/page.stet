@@ -2,7 +2,7 @@
 import ./badge
 import ./lettering { Face }
 import ./numbers { Numbers }
-import ./ribbons { Ribbon, is_in }
+import ./ribbons { Ribbon, is_in, tag_at }
 import ./rows { is_rising, keeps_order }
 import ./story { Book, Episode, Place }
 
@@ -44,6 +44,10 @@ pub fn Page.card(self, place: Place) -> read Card { @columns[place.book].cards[p
 
 pub spec fn Page.has_card(self, place: Place) -> Bool {
   place.book < @columns.size and place.index < @columns[place.book].cards.size
+}
+
+pub spec fn Page.number_at(self, place: Place) -> Int? {
+  if @has_card(place) { @columns[place.book].cards[place.index].number } else { none }
 }
 
 pub fn Page.has_numbers(self) -> Bool {
@@ -169,6 +173,13 @@ pub fn lay_out(books: [Book], rows: [List<Int>], least_gaps: Size, numbers: Numb
     if disagree(books, first, second) { not (result.is_level(first) and result.is_level(second)) }
   }
 
+  claim every place: Place {
+    if is_in(books, place) {
+      result.number_at(place) == numbers.get(tag_at(books, place))
+        and fills_row(result.card(place), rows[place.book][place.index], result.gaps)
+    }
+  }
+
   text_widths = books.map(book => text_width(book, numbers))
   var heights = row_heights(books, rows, text_widths)
   while heights.size + 1 < least_gaps { heights.push(least_row_height) }
@@ -177,8 +188,12 @@ pub fn lay_out(books: [Book], rows: [List<Int>], least_gaps: Size, numbers: Numb
 
   var columns = List<Column>()
   for at, book in books {
-    invariant every column in columns {
-      every card in column.cards { fills_a_row(card, gaps) }
+    invariant every done in 0..columns.size {
+      every index, card in columns[done].cards {
+        index < rows[done].size
+          and fills_row(card, rows[done][index], gaps)
+          and card.number == numbers.get(books[done].episodes[index].tag)
+      }
     }
 
     left = if columns.last() is some(previous) { previous.right() + gutter } else { 0 }
@@ -254,7 +269,8 @@ fn cards_of(
   claim if tops.last() is some(end) { lie_within(result, end) }
   claim every index, card in result {
     row = rows[index]
-    row + 1 < tops.size
+    card.number == numbers.get(episodes[index].tag)
+      and row + 1 < tops.size
       and card.top == tops[row]
       and card.top + card.height + row_gap == tops[row + 1]
   }
