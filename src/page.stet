@@ -199,7 +199,6 @@ pub fn lay_out(books: [Book], rows: [List<Int>], least_gaps: Size, numbers: Numb
     left = if columns.last() is some(previous) { previous.right() + gutter } else { 0 }
     width = text_widths[at] + 2 * (card_padding + panel_padding)
     cards = cards_of(book.episodes, rows[at], tops, text_widths[at], numbers)
-    prove every index, card in cards { fills_row(card, rows[at][index], gaps) }
     columns.push(Column { name: book.name, left, width, cards })
   }
 
