@@ -119,8 +119,7 @@ fn draw(typed: outline.Outline, options: Options) -> Text {
     }
   }
 
-  // A card only has a number if its tag has a curve, and the numbers count up from 1 as they're
-  // read.
+  // A card only has a number if its tag has a curve.
   claim before handout.draw(made) {
     every place: Place {
       if made.chart.number_at(place) is not none {
@@ -132,6 +131,7 @@ fn draw(typed: outline.Outline, options: Options) -> Text {
     }
   }
 
+  // The numbers count up from 1, reading down each column in turn.
   claim before handout.draw(made) {
     every place: Place {
       if made.chart.number_at(place) is some(number) and number != 1 {

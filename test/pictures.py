@@ -331,7 +331,7 @@ def small_outline(rng):
 
 
 # Each short book has a partner on the far side, which tells the same episodes in another order. One
-# episode is in nearly every book, and keeps them side by side. So there are many curves and few rows.
+# episode is in nearly every book, and keeps them side by side, so many curves share a few rows.
 def crowded_outline(rng):
     left, right = [], []
     for pair in range(rng.randint(2, 6)):
