@@ -13,12 +13,15 @@ None.
 7. Saving a handout never destroys my outline.
 8. Two cards have the same number only if I marked them as parallel, and both ends of every curve
    have the same number.
-9. Ribbons with different tags never merge, for any number of books.
+9. Ribbons with different tags never merge, for any number of books. Nor does a stub merge with
+   another tag's stub or ribbon.
+10. On pages, every episode has one card on exactly one page, in its book's order.
+11. Every parallel of a page's episodes is on that page, or named there with its right page number.
 
 ## Other rules
 - Parallels are sets with one tag. If A goes with B and B goes with C, then A goes with C.
 - The week's lesson is the episodes that are named, each with all of its parallels.
-- The whole handout is one picture, however long it is. Nothing is cropped or split into pages.
+- Without `--paper`, the whole handout is one picture, however long it is. Nothing is cropped.
 - Columns are always the same distance apart, however many curves run between them.
 - A tag gets a number if at least one of its ribbons is a curve. Every card with that tag shows it,
   even one whose own ribbons are level, and both tellings of a doublet. No other card has a number.
@@ -58,3 +61,32 @@ None.
 - With no `title:` line, the handout is called "Parallel stories".
 - `--out` replaces a file whole or not at all, and only if it's empty or starts with `<svg `, as a
   handout does. Any other file is refused, and left as it was.
+
+### Pages
+- A page prints on one sheet, with margins of at least 10 mm. It has the title, "Page 2 of 5", any
+  lesson's banner with each reading's page, every book's name and the legend.
+- Columns, rows, numbers and colors are the whole handout's, and so is whether a card is dashed or
+  the legend explains the badge. The legend explains stubs just when the page has one.
+- All pages share one scale, at which the columns fill the width, or the header and the legend do if
+  they're wider.
+- A page takes whole rows, at least one, until the next wouldn't fit with its notes and any empty
+  rows. `--rows` only counts rows with cards.
+- The lesson never moves a page break, so there's always room for a banner of two lines. A page
+  that's still too tall or too wide is shrunk to fit, and never cropped.
+- A ribbon with both ends on a page is drawn whole there. A page gets its own empty rows if its gaps
+  run out, and not the whole handout's.
+- A curve between pages is a stub at each of its cards, pointing up for an earlier page or down for
+  a later one. Pages in between show nothing of it. A doublet's curves share a stub if they leave
+  the same side of a card and point the same way.
+- A stub stays beside its own card. Other curves run straight until they're clear of it.
+- Each of a page's numbers that's also on another page gets a note under the columns, in number
+  order. It names all of that number's cards on other pages, by column and then downward.
+- A long note wraps between readings, and only inside one that's too long for a line. It allows for
+  page numbers with as many digits as the number of rows.
+- A tag that only one book uses has no parallels, so it gets no note, even if it's on two pages.
+- Pages are named after `--out`, less any `.svg` in either case. Pages that are left from a longer
+  handout aren't removed.
+- No page is saved if any page's name would be refused as `--out`, or is a folder or a link, which
+  would lead to another file. The exit code is then 2.
+- If a page can't be written, the exit code is 3. The earlier pages stay, and their names have been
+  printed.
