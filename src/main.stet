@@ -3,11 +3,11 @@ import cli
 import io
 import system
 import ./columns
-import ./handout
+import ./handout { Handout }
 import ./lesson { is_taught }
 import ./numbers { is_read_before }
 import ./outline
-import ./page { disagree, shows }
+import ./page { disagree, holds_every_card, is_in_rows, shows }
 import ./ribbons { Ribbon, is_called_for, tag_at }
 import ./routes
 import ./rows
@@ -32,13 +32,14 @@ type Failure = bad_outline(Text) | unusable_file(Text) | write_failed(Text)
 fn run(options: Options) {
   // Nothing is written until the handout is ready, and the output is known not to be an outline.
   claim before io.save_or_print(path, _) {
-    draw returned _ and is_safe_to_write(path) returned true
+    handout.draw returned _ and is_safe_to_write(path) returned true
   }
 
   claim never uses files except [files.read, io.save_or_print]
 
   // What's drawn is the whole outline that was read, with the options that were given.
-  claim before draw(drawn, given) {
+  claim before handout.draw(drawn) { last compose returned made and identical(made, drawn) }
+  claim before compose(drawn, given) {
     identical(given, options) and any io.Reader.read_all(_, _) returned text {
       any outline.parse(parsed) returned typed { parsed == text and typed == drawn }
     }
@@ -57,7 +58,7 @@ fn run(options: Options) {
     Log.line("ribbons: warning: {system.unquoted_line(warning)}")
   }
 
-  svg = draw(typed, options)
+  svg = handout.draw(compose(typed, options))
   out = options.out?.path()
   is_safe = is_safe_to_write(out) catch e { fail Failure.write_failed("{e}") }
   if not is_safe {
@@ -67,87 +68,87 @@ fn run(options: Options) {
   io.save_or_print(out, add => add(svg)) catch e { fail Failure.write_failed("{e}") }
 }
 
-fn draw(typed: outline.Outline, options: Options) -> Text {
-  // The picture is of the handout that the other claims describe. Only its lesson can be refused.
-  claim if succeeds { last handout.draw returned svg and svg == result }
+fn compose(typed: outline.Outline, options: Options) -> Handout {
+  // Only its lesson can be refused.
   claim if fails { lesson.find failed _ }
+  claim if succeeds { holds_every_card(result.chart) and is_in_rows(result.chart) }
 
   // It has the books that were typed, each in a column with its episodes in order.
-  claim before handout.draw(made) {
-    is_permutation(made.books, typed.books) and shows(made.chart.columns, made.books)
+  claim if succeeds {
+    is_permutation(result.books, typed.books) and shows(result.chart.columns, result.books)
   }
 
-  claim before handout.draw(made) {
-    if options.keep_order { made.books == typed.books }
+  claim if succeeds {
+    if options.keep_order { result.books == typed.books }
   }
 
   // Its ribbons are the parallels that were typed.
-  claim before handout.draw(made) {
+  claim if succeeds {
     every ribbon: Ribbon {
-      made.ribbons.has(ribbon) == is_called_for(made.books, ribbon)
+      result.ribbons.has(ribbon) == is_called_for(result.books, ribbon)
     }
   }
 
   // Of two matches that disagree about order, at least one ends higher or lower than it starts.
-  claim before handout.draw(made) {
+  claim if succeeds {
     every first: Ribbon, second: Ribbon {
-      if disagree(made.books, first, second) {
-        made.chart.card(first.from).middle() != made.chart.card(first.to).middle()
-          or made.chart.card(second.from).middle() != made.chart.card(second.to).middle()
+      if disagree(result.books, first, second) {
+        result.chart.card(first.from).middle() != result.chart.card(first.to).middle()
+          or result.chart.card(second.from).middle() != result.chart.card(second.to).middle()
       }
     }
   }
 
   // Two cards have the same number only if they're parallel, and all of a card's parallels have it.
-  claim before handout.draw(made) {
+  claim if succeeds {
     every one: Place, other: Place {
-      if made.chart.number_at(one) is some(number) {
-        tag_at(made.books, one) is not none
-          and (made.chart.number_at(other) == number)
-            == (tag_at(made.books, other) == tag_at(made.books, one))
+      if result.chart.number_at(one) is some(number) {
+        tag_at(result.books, one) is not none
+          and (result.chart.number_at(other) == number)
+            == (tag_at(result.books, other) == tag_at(result.books, one))
       }
     }
   }
 
   // Both ends of every curve have the same number.
-  claim before handout.draw(made) {
-    every ribbon in made.ribbons {
-      if not made.chart.is_level(ribbon) {
-        made.chart.number_at(ribbon.from) is some(number)
-          and made.chart.number_at(ribbon.to) == number
+  claim if succeeds {
+    every ribbon in result.ribbons {
+      if not result.chart.is_level(ribbon) {
+        result.chart.number_at(ribbon.from) is some(number)
+          and result.chart.number_at(ribbon.to) == number
       }
     }
   }
 
   // A card only has a number if its tag has a curve.
-  claim before handout.draw(made) {
+  claim if succeeds {
     every place: Place {
-      if made.chart.number_at(place) is not none {
-        any ribbon in made.ribbons {
-          not made.chart.is_level(ribbon)
-            and tag_at(made.books, ribbon.from) == tag_at(made.books, place)
+      if result.chart.number_at(place) is not none {
+        any ribbon in result.ribbons {
+          not result.chart.is_level(ribbon)
+            and tag_at(result.books, ribbon.from) == tag_at(result.books, place)
         }
       }
     }
   }
 
   // The numbers count up from 1, reading down each column in turn.
-  claim before handout.draw(made) {
+  claim if succeeds {
     every place: Place {
-      if made.chart.number_at(place) is some(number) and number != 1 {
+      if result.chart.number_at(place) is some(number) and number != 1 {
         any earlier: Place {
-          is_read_before(earlier, place) and made.chart.number_at(earlier) == number - 1
+          is_read_before(earlier, place) and result.chart.number_at(earlier) == number - 1
         }
       }
     }
   }
 
   // Its lesson is the one on the command line, or else the outline's.
-  claim before handout.draw(made) {
+  claim if succeeds {
     every place: Place {
-      made.lesson.places.has(place)
-        == (is_taught(made.books, options.lesson, place)
-          or (options.lesson.is_empty() and is_taught(made.books, typed.lesson, place)))
+      result.lesson.places.has(place)
+        == (is_taught(result.books, options.lesson, place)
+          or (options.lesson.is_empty() and is_taught(result.books, typed.lesson, place)))
     }
   }
 
@@ -162,7 +163,7 @@ fn draw(typed: outline.Outline, options: Options) -> Text {
   found = ribbons.find(books)
   row_of = rows.assign(books, found)
   curves = rows.curves(found, row_of)
-  handout.draw(handout.Handout {
+  Handout {
     title: typed.title else "Parallel stories",
     books,
     ribbons: found,
@@ -173,7 +174,7 @@ fn draw(typed: outline.Outline, options: Options) -> Text {
       routes.gaps_needed(books, curves),
       numbers.assign(books, curves),
     ),
-  })
+  }
 }
 
 // A file is only replaced if it's empty, or starts as a handout does, which no outline can. Neither
