@@ -3,4 +3,6 @@ stet 55 sha384:26ddffcae810c9e652173bd82c143449b901fbec22662ef3d37be99e9c436ea6b
 // All that this program may access. If its code needs more, stet check says what to add.
 limits src/main.stet
   may read $1
-  may edit $--out
+  // Pages are saved beside --out, in any folder, and no narrower limit can name them. The claims on
+  // `run` and `save_pages` in src/main.stet say what's written.
+  may edit anything

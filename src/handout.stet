@@ -12,9 +12,9 @@ import ./routes { Router, Span, height_at, span_of }
 import ./story { Book, Place }
 
 const margin = 32
-const name_height = 42  // the part of a column that's above its first row
-const badge_drop = 5    // puts a badge beside its card's reference, and above the title
-const narrowest = 560   // leaves room for the header and the legend when there are few books
+pub const name_height = 42  // the part of a column that's above its first row
+const badge_drop = 5        // puts a badge beside its card's reference, and above the title
+pub const narrowest = 560   // leaves room for the header and the legend when there are few books
 
 // `books` and the chart's columns are in the same order.
 pub data Handout {
@@ -85,7 +85,7 @@ fn sheet_for(top: Header, chart: Page) -> Sheet {
 
 // The order of these layers is what puts a ribbon behind the books that it passes. Each column's
 // panel veils every ribbon, and only a ribbon's two ends are drawn again over the panels.
-fn draw_chart(handout: Handout) -> Html {
+pub fn draw_chart(handout: Handout) -> Html {
   proved require holds_every_card(handout.chart) and is_in_rows(handout.chart)
 
   chart = handout.chart

@@ -1,13 +1,16 @@
 // The command: reads a teacher's outline, and prints or saves the handout.
 import cli
+import file_details
 import io
 import system
+import ./booklet { Leaf }
 import ./columns
 import ./handout { Handout }
 import ./lesson { is_taught }
 import ./numbers { is_read_before }
 import ./outline
 import ./page { disagree, holds_every_card, is_in_rows, shows }
+import ./paper { Paper, Sheet }
 import ./ribbons { Ribbon, is_called_for, tag_at }
 import ./routes
 import ./rows
@@ -20,10 +23,14 @@ data Options {
   // highlight this tag, or book and reference, in place of the outline's lesson
   lesson: List<Text>,
   keep_order: Bool,  // put the columns in the order that the books were typed
+  paper: Paper?,     // make pages of this size, and save them as FILE-1.svg, FILE-2.svg and so on
+  landscape: Bool,   // turn the pages on their side
 }
+  where paper is none or out is not none, "--paper needs --out, to name the pages",
+    paper is not none or not landscape, "--landscape needs --paper"
 
 Options is cli.Cli {
-  file as "OUTLINE", out as "-o --out FILE", lesson as "--lesson NAME"
+  file as "OUTLINE", out as "-o --out FILE", lesson as "--lesson NAME", paper as "--paper"
 }
 
 // The ways that a run can fail. Each one holds the message for the user.
@@ -32,13 +39,14 @@ type Failure = bad_outline(Text) | unusable_file(Text) | write_failed(Text)
 fn run(options: Options) {
   // Nothing is written until the handout is ready, and the output is known not to be an outline.
   claim before io.save_or_print(path, _) {
-    handout.draw returned _ and is_safe_to_write(path) returned true
+    (handout.draw returned _ or booklet.draw returned _) and is_safe_to_write(path) returned true
   }
 
   claim never uses files except [files.read, io.save_or_print]
 
   // What's drawn is the whole outline that was read, with the options that were given.
   claim before handout.draw(drawn) { last compose returned made and identical(made, drawn) }
+  claim before booklet.draw(drawn, _) { last compose returned made and identical(made, drawn) }
   claim before compose(drawn, given) {
     identical(given, options) and any io.Reader.read_all(_, _) returned text {
       any outline.parse(parsed) returned typed { parsed == text and typed == drawn }
@@ -58,8 +66,16 @@ fn run(options: Options) {
     Log.line("ribbons: warning: {system.unquoted_line(warning)}")
   }
 
-  svg = handout.draw(compose(typed, options))
-  out = options.out?.path()
+  made = compose(typed, options)
+  if options.paper is some(size) {
+    out = options.out else panic("--paper needs --out")
+    save_pages(booklet.draw(made, Sheet { paper: size, is_landscape: options.landscape }), out)
+  } else {
+    save(handout.draw(made), options.out?.path())
+  }
+}
+
+fn save(svg: Str, out: Path?) {
   is_safe = is_safe_to_write(out) catch e { fail Failure.write_failed("{e}") }
   if not is_safe {
     fail Failure.unusable_file("--out names a file that isn't a handout, so choose another")
@@ -67,6 +83,35 @@ fn run(options: Options) {
 
   io.save_or_print(out, add => add(svg)) catch e { fail Failure.write_failed("{e}") }
 }
+
+// Saves talk.svg's pages as talk-1.svg, talk-2.svg and so on, and prints their names.
+fn save_pages(pages: [Leaf], out: cli.File) {
+  stem = stem_of(out)
+  for at in 0..pages.size {
+    is_safe = is_safe_for_page(page_path(stem, at + 1)) catch e { fail Failure.write_failed("{e}") }
+    if not is_safe {
+      fail Failure.unusable_file(
+        "{page_name(stem, at + 1)} isn't a handout, so choose another --out"
+      )
+    }
+  }
+
+  for at, leaf in pages {
+    io.save_or_print(page_path(stem, at + 1), add => add(leaf.svg)) catch e {
+      fail Failure.write_failed("{e}")
+    }
+
+    Console.print(page_name(stem, at + 1) + if leaf.has_lesson { " (lesson)" } else { "" })
+  }
+}
+
+fn stem_of(out: cli.File) -> system.Setting {
+  if not out.text().lower_ascii().ends_with(".svg") { return out.setting() }
+  out.setting().with_extension("") else out.setting()
+}
+
+fn page_path(stem: system.Setting, number: Int) -> Path { "{stem}-{number}.svg" }
+fn page_name(stem: system.Setting, number: Int) -> Text { "{stem}-{number}.svg" }
 
 fn compose(typed: outline.Outline, options: Options) -> Handout {
   // Only its lesson can be refused.
@@ -186,6 +231,13 @@ fn is_safe_to_write(out: Path?) -> Bool {
 
   opening = "<svg "
   io.open(path).read_exact(0, opening.size) is some(start) and start == opening.bytes
+}
+
+// A link would lead to a file that the teacher didn't name, and a folder would stop the pages
+// partway.
+fn is_safe_for_page(path: Path) -> Bool {
+  if file_details.metadata(path, follow: false)?.kind is some(:link | :folder) { return false }
+  is_safe_to_write(path)
 }
 
 // Prints the message on standard error, with any control characters escaped, and returns the code.

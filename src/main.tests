@@ -246,3 +246,56 @@ test "never saves over anything that a teacher typed" (more: List<u8>) with scen
 test "whatever fails, a handout is saved whole or not at all" with scenarios {
   with_tool(() => check_all_or_nothing("lake -o week.svg"))
 }
+
+test "saves pages beside --out, and prints their names" with scenarios {
+  (out, name) = each(
+    ("talk.svg", "talk-1.svg"),
+    ("talk", "talk-1.svg"),
+    ("talk.SVG", "talk-1.svg"),
+    ("talk.v2", "talk.v2-1.svg"),
+    ("talk.v2.svg", "talk.v2-1.svg"),
+    ("./talk.svg", "./talk-1.svg"),
+  )
+  with_tool(() => {
+    expect run_command("lake --paper a4 -o {out}") == CommandResult { stdout: "{name}\n" }
+    expect read_file(out) is none
+    expect run_command("lake --paper a4 -o {out} --lesson sower").stdout == "{name} (lesson)\n"
+    expect read_file(name) is some(svg) and svg.contains("episode lesson")
+  })
+}
+
+test "a page is the size of its paper" with scenarios {
+  (options, size) = each(
+    ("letter", `width="215.9mm" height="279.4mm"`),
+    ("letter --landscape", `width="279.4mm" height="215.9mm"`),
+    ("a4", `width="210mm" height="297mm"`),
+    ("a4 --landscape", `width="297mm" height="210mm"`),
+  )
+  with_tool(() => {
+    expect run_command("lake -o talk --paper {options}").exit_code == 0
+    expect read_file("talk-1.svg") is some(svg) and svg.lines()[0].contains(size)
+  })
+}
+
+test "refuses options for pages that make no sense, and saves nothing" with scenarios {
+  options = each("--paper legal -o talk", "--paper letter", "--landscape -o talk")
+  with_tool(() => {
+    run = run_command("- {options}", input: level_outline)
+    expect run.exit_code == 2 and run.stdout == "" and run.stderr != ""
+    expect read_file("talk") is none and read_file("talk-1.svg") is none
+  })
+}
+
+test "a page is never saved over the outline, but may be named after it" with scenarios {
+  with_tool(() => {
+    scenarios.write_file("talk-1.svg", lake)
+    expect run_command("talk-1.svg --paper a4 -o talk") == CommandResult {
+      exit_code: 2,
+      stderr: "ribbons: talk-1.svg isn't a handout, so choose another --out\n",
+    }
+
+    expect run_command("lake --paper a4 -o lake").stdout == "lake-1.svg\n"
+    expect read_file("talk-1.svg") == lake and read_file("lake") == lake
+    expect run_command("lake --paper a4 -o nowhere/talk").exit_code == 3
+  })
+}
