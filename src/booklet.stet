@@ -1,32 +1,75 @@
 // Draws the handout on pages, each of which can be handed out alone.
 import markup
-import ./handout { Handout, name_height, narrowest }
+import ./breaks { Breaker, RowCount }
+import ./handout { Handout, Turns, name_height, narrowest }
 import ./header
 import ./legend
-import ./page { holds_every_card, is_in_rows }
+import ./page { Strip, holds_every_card, is_in_rows }
 import ./paper { Sheet }
+import ./parts
 
 const chart_gap = 20  // between the columns and what's under them
 
 // One page, ready to save.
 pub data Leaf { svg: Text, has_lesson: Bool }
 
-pub fn draw(whole: Handout, sheet: Sheet) -> List<Leaf> {
+// What all the pages share.
+data Booklet {
+  whole: read Handout,
+  sheet: Sheet,
+  width: Int,
+  strips: List<Strip>,
+  turns: Turns,
+  has_numbers: Bool,
+}
+
+// Where a page's parts go, and where it ends.
+data Stack { chart_top: Int, legend_top: Int, height: Int }
+
+fn stack(header_height: Int, chart_height: Int, has_numbers: Bool) -> Stack {
+  chart_top = header_height + name_height
+  legend_top = chart_top + chart_height + chart_gap
+  Stack { chart_top, legend_top, height: legend_top + legend.height(has_numbers) }
+}
+
+pub fn draw(whole: Handout, sheet: Sheet, most_rows: RowCount?) -> List<Leaf> {
   proved require holds_every_card(whole.chart) and is_in_rows(whole.chart)
 
-  top = header.draw(whole.title, whole.books, whole.lesson, max(whole.chart.width, narrowest))
-  (has_lesson, has_numbers) = (not whole.lesson.places.is_empty(), whole.chart.has_numbers())
-  chart_top = top.height + name_height
-  legend_top = chart_top + whole.chart.height + chart_gap
+  // These leave out the lesson's own banner, so that it can't move a page break.
+  width = header.draw(whole.title, "", [], [], max(whole.chart.width, narrowest)).width
+  header_height = header.draw(whole.title, "Page", [], [], width).height + header.two_line_banner
+
+  has_numbers = whole.chart.has_numbers()
+  strips = Breaker.new(whole.books, whole.chart, whole.ribbons).strips(most_rows, chart_height => {
+    stack(header_height, chart_height, has_numbers).height <= sheet.room(width)
+  })
+
+  booklet = Booklet { whole, sheet, width, strips, turns: whole.turns(), has_numbers }
+  List.filled_by(booklet.strips.size, at => booklet.draw_page(at))
+}
+
+fn Booklet.draw_page(self, at: Size) -> Leaf {
+  part = parts.cut(@whole, @strips[at])
+  chart = part.handout.chart
+  readings = @whole.lesson.places.map(place => {
+    "{@whole.chart.reading(place)} (p. {@whole.chart.page_number(@strips, place)})"
+  })
+
+  subtitle = "Page {at + 1} of {@strips.size}"
+  top = header.draw(@whole.title, subtitle, @whole.lesson.titles, readings, @width)
+  Stack { chart_top, legend_top, height } = stack(top.height, chart.height, @has_numbers)
+  key = legend.draw(has_lesson: not readings.is_empty(), has_numbers: @has_numbers)
   picture: Html = """
     <g class="header">
     {top.parts}</g>
-    <g class="chart" transform="translate({(top.width - whole.chart.width) / 2} {chart_top})">
-    {handout.draw_chart(whole)}</g>
+    <g class="chart" transform="translate({(top.width - chart.width) / 2} {chart_top})">
+    {handout.draw_chart(part.handout, @turns, part.stubs)}</g>
     <g class="legend" transform="translate(0 {legend_top})">
-    {legend.draw(has_lesson, has_numbers)}</g>
+    {key}</g>
 
     """
-  height = legend_top + legend.height(has_numbers)
-  [Leaf { svg: sheet.draw(whole.title, top.width, height, picture), has_lesson }]
+  Leaf {
+    svg: @sheet.draw(@whole.title, top.width, height, picture),
+    has_lesson: not part.handout.lesson.places.is_empty(),
+  }
 }

@@ -10,6 +10,7 @@ import ./page { Card, Column, Page, card_padding, holds_every_card, is_in_rows, 
 import ./ribbons { Ribbon, tag_at }
 import ./routes { Router, Span, height_at, span_of }
 import ./story { Book, Place }
+import ./stubs { Stub }
 
 const margin = 32
 pub const name_height = 42  // the part of a column that's above its first row
@@ -25,6 +26,9 @@ pub data Handout {
   chart: Page,
 }
 
+// The order in which tags take the colors for curves.
+pub type Turns = Map<Text?, Int>
+
 // A ribbon as it's drawn.
 data Strand { ribbon: Ribbon, points: List<Point>, is_level: Bool, is_lesson: Bool, stroke: Stroke }
 
@@ -36,8 +40,9 @@ pub fn draw(handout: Handout) -> Text {
 
   top = header.draw(
     handout.title,
-    handout.books,
-    handout.lesson,
+    "",
+    handout.lesson.titles,
+    handout.lesson.places.map(place => handout.chart.reading(place)),
     max(handout.chart.width, narrowest),
   )
   Sheet { width, height, chart_left, chart_top, legend_top } = sheet_for(top, handout.chart)
@@ -53,7 +58,7 @@ pub fn draw(handout: Handout) -> Text {
     <g class="header" transform="translate({margin} {margin})">
     {top.parts}</g>
     <g class="chart" transform="translate({chart_left} {chart_top})">
-    {draw_chart(handout)}</g>
+    {draw_chart(handout, handout.turns(), [])}</g>
     <g class="legend" transform="translate({margin} {legend_top})">
     {key}</g>
     </svg>
@@ -85,15 +90,15 @@ fn sheet_for(top: Header, chart: Page) -> Sheet {
 
 // The order of these layers is what puts a ribbon behind the books that it passes. Each column's
 // panel veils every ribbon, and only a ribbon's two ends are drawn again over the panels.
-pub fn draw_chart(handout: Handout) -> Html {
+pub fn draw_chart(handout: Handout, turns: Turns, stubs: [Stub]) -> Html {
   proved require holds_every_card(handout.chart) and is_in_rows(handout.chart)
 
   chart = handout.chart
-  strands = handout.strands()
+  strands = handout.strands(turns)
   paths = strands.map(strand => draw_ribbon(strand))
   panels = chart.columns.map(column => draw_panel(column, chart.height))
   ends = strands.map(strand => draw_ends(chart, strand))
-  "{paths}{panels}{ends}{draw_books(handout)}"
+  "{paths}{panels}{ends}{draw_books(handout, stubs)}"
 }
 
 // At each edge of each book that both pass, there's space between the two.
@@ -126,8 +131,30 @@ proof fn lanes_are_apart(one: Strand, other: Strand, books: [Book], chart: Page,
   page.middles_are_clear(chart, one.ribbon.from, other.ribbon.from)
 }
 
+// The lesson's curves are gold, so they don't take a turn.
+pub fn Handout.turns(self) -> Turns {
+  var turns = Turns()
+  for ribbon in @ribbons {
+    tag = story.episode(@books, ribbon.from).tag
+    if not (@chart.is_level(ribbon) or turns.has(tag) or @lesson.places.has(ribbon.from)) {
+      turns[tag] = turns.size
+    }
+  }
+
+  turns
+}
+
+// The color of the curves at this card.
+fn Handout.curve_color(self, place: Place, turns: Turns) -> Text {
+  claim (result == drawing.lesson_color) == @lesson.places.has(place)
+
+  if @lesson.places.has(place) { return drawing.lesson_color }
+  turn = turns.get(story.episode(@books, place).tag) else panic("every curve's tag has a turn")
+  drawing.curve_colors[turn % drawing.curve_colors.size]
+}
+
 // Returns the ribbons from back to front.
-fn Handout.strands(self) -> List<Strand> {
+fn Handout.strands(self, turns: Turns) -> List<Strand> {
   proved require holds_every_card(@chart) and is_in_rows(@chart)
   claim is_permutation(result.map(strand => strand.ribbon), @ribbons)
   claim every strand in result {
@@ -141,7 +168,7 @@ fn Handout.strands(self) -> List<Strand> {
     }
   }
 
-  var strands = List<Strand>(), turns = Map<Text?, Int>(), router = Router.new()
+  var strands = List<Strand>(), router = Router.new()
   for ribbon in @ribbons {
     invariant every strand in strands { fits_lane(strand, @books, @chart, router) }
 
@@ -149,12 +176,10 @@ fn Handout.strands(self) -> List<Strand> {
     points = router.route(@chart, ribbon, tag)
     is_level = @chart.is_level(ribbon)
     is_lesson = @lesson.places.has(ribbon.from)
-    var color: Text = drawing.level_color
-    if is_lesson {
-      color = drawing.lesson_color
-    } else if not is_level {
-      next_turn = turns.size
-      color = drawing.curve_colors[turns.get_or_insert(tag, next_turn) % drawing.curve_colors.size]
+    color: Text = if is_level and not is_lesson {
+      drawing.level_color
+    } else {
+      @curve_color(ribbon.from, turns)
     }
 
     thickness = if is_level { 20 } else if is_lesson { 14 } else { 9 }
@@ -203,8 +228,9 @@ fn draw_panel(column: Column, height: Int) -> Html {
     """
 }
 
-fn draw_books(handout: Handout) -> List<Html> {
-  joined = Set.of(handout.ribbons.flat_map(ribbon => [ribbon.from, ribbon.to]))
+fn draw_books(handout: Handout, stubs: [Stub]) -> List<Html> {
+  var joined = Set.of(handout.ribbons.flat_map(ribbon => [ribbon.from, ribbon.to]))
+  joined.extend(stubs.map(stub => stub.place))
   var books = List<Html>()
   for book, column in handout.chart.columns {
     name = label(:book, column.left + panel_padding + card_padding, 10 - name_height, column.name)

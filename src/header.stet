@@ -1,22 +1,23 @@
 // Draws what's above the columns: the title, and a banner for the week's lesson.
 import markup
 import ./drawing { frame, label }
-import ./lesson { Lesson }
 import ./lettering { Face }
-import ./story { Book }
 
 const spacing = 12
+pub const two_line_banner = Face.book.line_height + Face.body.line_height + 3 * spacing
 
 // Its parts are stacked from the top. It only gets wider for a word that can't be wrapped.
 pub data Header { parts: List<Html> = [], width: Int, height: Size = 0 }
 
-pub fn draw(title: Str, books: [Book], lesson: Lesson, width: Int) -> Header {
+// `topics` and `readings` are the lesson's. If there are no readings, there's no banner.
+pub fn draw(title: Str, subtitle: Str, topics: [Text], readings: [Text], width: Int) -> Header {
   claim result.width >= width
 
   var header = Header { width }
   header.add_text(:heading, title, inset: 0)
+  header.add_text(:book, subtitle, inset: 0)
   header.height += spacing
-  if not lesson.places.is_empty() { header.add_banner(books, lesson) }
+  if not readings.is_empty() { header.add_banner(topics, readings) }
   header
 }
 
@@ -28,12 +29,8 @@ fn Header.add_text(edit self, face: Face, text: Str, inset: Int) {
   }
 }
 
-fn Header.add_banner(edit self, books: [Book], lesson: Lesson) {
-  topic = if lesson.titles.is_empty() { "" } else { ": {lesson.titles.join(" · ")}" }
-  readings = lesson.places.map(place => {
-    "{books[place.book].name} {story.episode(books, place).reference}"
-  })
-
+fn Header.add_banner(edit self, topics: [Text], readings: [Text]) {
+  topic = if topics.is_empty() { "" } else { ": {topics.join(" · ")}" }
   (top, first_part) = (@height, @parts.size)
   @height += spacing
   @add_text(:book, "This week’s lesson{topic}", inset: spacing)

@@ -4,6 +4,7 @@ import file_details
 import io
 import system
 import ./booklet { Leaf }
+import ./breaks { RowCount }
 import ./columns
 import ./handout { Handout }
 import ./lesson { is_taught }
@@ -25,12 +26,18 @@ data Options {
   keep_order: Bool,  // put the columns in the order that the books were typed
   paper: Paper?,     // make pages of this size, and save them as FILE-1.svg, FILE-2.svg and so on
   landscape: Bool,   // turn the pages on their side
+  rows: RowCount?,   // put at most N rows of cards on a page
 }
   where paper is none or out is not none, "--paper needs --out, to name the pages",
-    paper is not none or not landscape, "--landscape needs --paper"
+    paper is not none or not landscape, "--landscape needs --paper",
+    paper is not none or rows is none, "--rows needs --paper"
 
 Options is cli.Cli {
-  file as "OUTLINE", out as "-o --out FILE", lesson as "--lesson NAME", paper as "--paper"
+  file as "OUTLINE",
+  out as "-o --out FILE",
+  lesson as "--lesson NAME",
+  paper as "--paper",
+  rows as "--rows N"
 }
 
 // The ways that a run can fail. Each one holds the message for the user.
@@ -46,7 +53,7 @@ fn run(options: Options) {
 
   // What's drawn is the whole outline that was read, with the options that were given.
   claim before handout.draw(drawn) { last compose returned made and identical(made, drawn) }
-  claim before booklet.draw(drawn, _) { last compose returned made and identical(made, drawn) }
+  claim before booklet.draw(drawn, _, _) { last compose returned made and identical(made, drawn) }
   claim before compose(drawn, given) {
     identical(given, options) and any io.Reader.read_all(_, _) returned text {
       any outline.parse(parsed) returned typed { parsed == text and typed == drawn }
@@ -69,7 +76,8 @@ fn run(options: Options) {
   made = compose(typed, options)
   if options.paper is some(size) {
     out = options.out else panic("--paper needs --out")
-    save_pages(booklet.draw(made, Sheet { paper: size, is_landscape: options.landscape }), out)
+    sheet = Sheet { paper: size, is_landscape: options.landscape }
+    save_pages(booklet.draw(made, sheet, options.rows), out)
   } else {
     save(handout.draw(made), options.out?.path())
   }

@@ -90,12 +90,17 @@ fn first_text(svg: Str) -> Str {
   svg.cut_text("</text>").0.cut_last('>').1 else panic("it has text")
 }
 
-test "numbers the cards of each tag that has a curve, whatever the lesson" with scenarios {
-  input = ["abxcd", "efxgh", "x", "dcxba", "hgxfe"]
+// Eight tags curve past the middle book.
+fn five_books() -> Text {
+  ["abxcd", "efxgh", "x", "dcxba", "hgxfe"]
     .map(book => {
       "[{book}]\n" + book.char_list().map(tag => "{tag} | | {tag}\n").join("")
     })
     .join("")
+}
+
+test "numbers the cards of each tag that has a curve, whatever the lesson" with scenarios {
+  input = five_books()
   arguments = each("- --keep-order", "- --keep-order --lesson a --lesson g")
   with_tool(() => {
     expect badges(run_command(arguments, input: input).stdout)
@@ -114,18 +119,19 @@ test "numbers go by the columns as they're drawn, and not as they were typed" wi
   })
 }
 
+const doublet = """
+  [Mark]
+  8:11-13 | Asking for a sign | sign
+  8:14-21 | The yeast | yeast
+  [Matthew]
+  12:38-42 | The sign of Jonah | sign
+  16:1-4 | Asking for a sign | sign
+  16:5-12 | The yeast | yeast
+  """
+
 test "both tellings of a doublet show its number" with scenarios {
-  input = """
-    [Mark]
-    8:11-13 | Asking for a sign | sign
-    8:14-21 | The yeast | yeast
-    [Matthew]
-    12:38-42 | The sign of Jonah | sign
-    16:1-4 | Asking for a sign | sign
-    16:5-12 | The yeast | yeast
-    """
   with_tool(() => {
-    expect badges(run_command("-", input: input).stdout) == "8:11-13=1 12:38-42=1 16:1-4=1"
+    expect badges(run_command("-", input: doublet).stdout) == "8:11-13=1 12:38-42=1 16:1-4=1"
   })
 }
 
@@ -278,7 +284,14 @@ test "a page is the size of its paper" with scenarios {
 }
 
 test "refuses options for pages that make no sense, and saves nothing" with scenarios {
-  options = each("--paper legal -o talk", "--paper letter", "--landscape -o talk")
+  options = each(
+    "--paper legal -o talk",
+    "--paper letter",
+    "--landscape -o talk",
+    "--rows 3 -o talk",
+    "--paper a4 --rows 0 -o talk",
+    "--paper a4 --rows=-1 -o talk",
+  )
   with_tool(() => {
     run = run_command("- {options}", input: level_outline)
     expect run.exit_code == 2 and run.stdout == "" and run.stderr != ""
@@ -297,5 +310,86 @@ test "a page is never saved over the outline, but may be named after it" with sc
     expect run_command("lake --paper a4 -o lake").stdout == "lake-1.svg\n"
     expect read_file("talk-1.svg") == lake and read_file("lake") == lake
     expect run_command("lake --paper a4 -o nowhere/talk").exit_code == 3
+  })
+}
+
+// Runs a command whose --out is `out`, checks what it prints, and returns the pages.
+fn pages_of(options: Str, outline: Str, printed: Str) -> List<Text> {
+  run = run_command("- -o out {options}", input: outline)
+  expect run.exit_code == 0 and run.stdout == printed
+  count = printed.count("\n")
+  expect read_file("out-{count + 1}.svg") is none
+  List.filled_by(count, at => read_file("out-{at + 1}.svg") else panic("every page is saved"))
+}
+
+fn card_counts(pages: [Text]) -> List<Int> { pages.map(svg => svg.count("class=\"episode ")) }
+
+fn storm_pages() -> List<Text> {
+  pages_of("--paper letter --rows 8", galilee, "out-1.svg\nout-2.svg (lesson)\nout-3.svg\n")
+}
+
+fn nazareth_pages() -> List<Text> {
+  printed = "out-1.svg (lesson)\nout-2.svg\nout-3.svg (lesson)\n"
+  pages_of("--paper a4 --rows 8 --lesson nazareth", galilee, printed)
+}
+
+fn doublet_pages() -> List<Text> {
+  printed = "out-1.svg\nout-2.svg\nout-3.svg (lesson)\n"
+  pages_of("--paper a4 --landscape --rows 1 --lesson yeast", doublet, printed)
+}
+
+fn crowded_page() -> Text {
+  pages_of("--keep-order --paper letter --landscape --rows 5", five_books(), "out-1.svg\n")[0]
+}
+
+fn tall_pages() -> List<Text> {
+  title = "A very long title that goes on and on. ".repeat(45)
+  outline = "[Luke]\n15:1-7 | {title}| lost\n15:8-10 | {title}| lost\n"
+  pages_of("--paper letter --lesson lost", outline, "out-1.svg (lesson)\nout-2.svg (lesson)\n")
+}
+
+test "--rows breaks the pages in the same places, whatever the lesson" with scenarios {
+  with_tool(() => {
+    expect card_counts(storm_pages()) == [21, 16, 17]
+    expect card_counts(nazareth_pages()) == [21, 16, 17]
+  })
+}
+
+test "every page can be handed out alone" with scenarios {
+  banner = "Luke 4:16-30 (p. 1) · Mark 6:1-6 (p. 3) · Matthew 13:53-58 (p. 3)"
+  texts = ["From the Jordan to the mountain", banner, "Luke", "Mark", "Matthew", "John", "Lesson"]
+  with_tool(() => {
+    for at, svg in nazareth_pages() {
+      expect svg.contains(">Page {at + 1} of 3</text>")
+      expect texts.all(text => svg.contains(">{text}</text>"))
+    }
+  })
+}
+
+test "a card whose parallels are all on other pages isn't dashed" with scenarios {
+  with_tool(() => {
+    pages = doublet_pages()
+    expect card_counts(pages) == [2, 1, 2] and pages[1].contains("episode parallel")
+  })
+}
+
+test "--rows doesn't count a page's empty rows" with scenarios {
+  with_tool(() => {
+    svg = crowded_page()
+    expect card_counts([svg]) == [21] and svg.count("class=\"ribbon\"") == 8 + 4
+  })
+}
+
+test "a row that's too tall for any page gets one to itself" with scenarios {
+  with_tool(() => expect card_counts(tall_pages()) == [1, 1])
+}
+
+test "if a later page would be refused, none is saved" with scenarios {
+  with_tool(() => {
+    scenarios.write_file("talk-2.svg", level_outline)
+    run = run_command("talk-2.svg --paper letter --rows 1 -o talk.svg")
+    expect run.exit_code == 2 and run.stdout == ""
+    expect read_file("talk-2.svg") == level_outline and read_file("talk-1.svg") is none
+    expect run_command("talk-1.svg").exit_code == 2
   })
 }

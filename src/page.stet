@@ -1,4 +1,6 @@
 // Works out where each column and card goes, in pixels. Tops are measured from the first row.
+part strips
+
 import ./badge
 import ./lettering { Face }
 import ./numbers { Numbers }
@@ -41,6 +43,11 @@ pub fn Card.middle(self) -> Int {
 pub fn Column.right(self) -> Int { @left + @width }
 
 pub fn Page.card(self, place: Place) -> read Card { @columns[place.book].cards[place.index] }
+
+// As in "Mark 4:35-41".
+pub fn Page.reading(self, place: Place) -> Text {
+  "{@columns[place.book].name} {@card(place).reference}"
+}
 
 pub spec fn Page.has_card(self, place: Place) -> Bool {
   place.book < @columns.size and place.index < @columns[place.book].cards.size

@@ -28,6 +28,11 @@ fn Sheet.filled_width(self, width: Size) -> Int {
   (width * @width()).ceil_div(@width() - 2 * margin)
 }
 
+// How tall a picture can be, and still fill the width.
+pub fn Sheet.room(self, width: Size) -> Int {
+  @filled_width(width) * (@height() - 2 * margin) / @width()
+}
+
 // A picture fills the width, unless it has to be shrunk to fit the height.
 fn Sheet.view(self, width: Size, height: Size) -> View {
   across = max(@filled_width(width), (height * @width()).ceil_div(@height() - 2 * margin))

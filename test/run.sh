@@ -38,3 +38,21 @@ expect_text err 'no such file or folder'
 
 expect_exit 0 "$PROGRAM" --help
 expect_text out usage
+
+# Pages go beside --out, in any folder.
+mkdir work pages
+(cd work && expect_exit 0 "$PROGRAM" ../lake.txt --paper a4 -o ../pages/talk.svg)
+[ "$(cat work/out)" = ../pages/talk-1.svg ]
+[ "$(ls -A pages)" = talk-1.svg ]
+
+# A link or a folder at any page's name stops them all, wherever the link leads.
+printf '[Mark]\n1 | One\n2 | Two\n' > two.txt
+for target in lake.txt saved.svg missing.svg; do
+  ln -sf "$target" linked-2.svg
+  expect_exit 2 "$PROGRAM" two.txt --paper a4 --rows 1 -o linked
+done
+mkdir folder-2.svg
+expect_exit 2 "$PROGRAM" two.txt --paper a4 --rows 1 -o folder
+for name in linked-1.svg folder-1.svg missing.svg; do [ ! -e "$name" ]; done
+expect_text lake.txt '[Mark]'
+cmp printed.svg saved.svg

@@ -1,0 +1,56 @@
+import ./handout { Handout }
+import ./lesson { Lesson }
+import ./numbers
+import ./parts
+import ./rows
+import ./samples { Letter, books_of, generated_books }
+
+fn handout_of(books: [Book]) -> Handout {
+  found = ribbons.find(books)
+  row_of = rows.assign(books, found)
+  curves = rows.curves(found, row_of)
+  chart =
+    page.lay_out(books, row_of, routes.gaps_needed(books, curves), numbers.assign(books, curves))
+  Handout { title: "", books, ribbons: found, lesson: Lesson {}, chart }
+}
+
+fn strips_of(whole: Handout, most_rows: RowCount?, room: Int) -> List<Strip> {
+  Breaker.new(whole.books, whole.chart, whole.ribbons).strips(most_rows, height => height <= room)
+}
+
+// Goes by the page that would really be drawn.
+fn would_fit(whole: Handout, strip: Strip, room: Int) -> Bool {
+  parts.cut(whole, strip).handout.chart.height <= room
+}
+
+type Room = Int where 0 <= it <= 800
+type FewRows = Int where 1 <= it <= 9
+
+test "a page takes rows until the next wouldn't fit" (
+  drawn: List<List<Letter>>,
+  most_rows: FewRows?,
+  room: Room,
+) {
+  whole = handout_of(generated_books(drawn))
+  limit: RowCount? = if most_rows is some(count) { count } else { none }
+  var next = 0
+  for strip in strips_of(whole, limit, room) {
+    Strip { first, end } = strip
+    expect first == next and 1 <= end - first <= (limit else end)
+    for shorter in first + 2..=end { expect would_fit(whole, Strip { first, end: shorter }, room) }
+    is_last = end == whole.chart.rows_with_cards()
+    expect is_last
+      or limit == end - first
+      or not would_fit(whole, Strip { first, end: end + 1 }, room)
+    next = end
+  }
+
+  expect next == whole.chart.rows_with_cards()
+}
+
+test "a row only fits if the empty rows that its curves need do too" {
+  whole = handout_of(books_of("abxcd efxgh x dcxba hgxfe"))
+  height = 5 * 52 + 2 * 37
+  expect strips_of(whole, none, height) == [Strip { first: 0, end: 5 }]
+  expect strips_of(whole, none, height - 1).map(strip => strip.end) == [4, 5]
+}
