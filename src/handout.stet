@@ -90,15 +90,20 @@ fn sheet_for(top: Header, chart: Page) -> Sheet {
 
 // The order of these layers is what puts a ribbon behind the books that it passes. Each column's
 // panel veils every ribbon, and only a ribbon's two ends are drawn again over the panels.
-pub fn draw_chart(handout: Handout, turns: Turns, stubs: [Stub]) -> Html {
+pub fn draw_chart(handout: Handout, turns: Turns, page_stubs: [Stub]) -> Html {
   proved require holds_every_card(handout.chart) and is_in_rows(handout.chart)
 
   chart = handout.chart
   strands = handout.strands(turns)
-  paths = strands.map(strand => draw_ribbon(strand))
+  stub_edges = stubs.edges(chart, page_stubs)
+  paths = strands.map(strand => {
+    draw_ribbon(stubs.steer_clear(strand.points, chart, strand.ribbon, stub_edges), strand.stroke)
+  })
+
   panels = chart.columns.map(column => draw_panel(column, chart.height))
   ends = strands.map(strand => draw_ends(chart, strand))
-  "{paths}{panels}{ends}{draw_books(handout, stubs)}"
+  arrows = page_stubs.map(stub => stub.draw(chart, handout.curve_color(stub.place, turns)))
+  "{paths}{panels}{ends}{arrows}{draw_books(handout, page_stubs)}"
 }
 
 // At each edge of each book that both pass, there's space between the two.
@@ -205,10 +210,10 @@ fn Handout.strands(self, turns: Turns) -> List<Strand> {
   strands.sorted_by(strand => (not strand.is_level, strand.is_lesson))
 }
 
-fn draw_ribbon(strand: Strand) -> Html {
+fn draw_ribbon(points: [Point], stroke: Stroke) -> Html {
   // A white edge shows which of two ribbons is on top.
-  edge = curve(strand.points, Stroke { color: "#fff", thickness: strand.stroke.thickness + 3 })
-  "<g class=\"ribbon\">\n{edge}{curve(strand.points, strand.stroke)}</g>\n"
+  edge = curve(points, Stroke { color: "#fff", thickness: stroke.thickness + 3 })
+  "<g class=\"ribbon\">\n{edge}{curve(points, stroke)}</g>\n"
 }
 
 // Carries a ribbon over the panels' edges to its two cards. The extra pixel hides the seam.
@@ -228,9 +233,9 @@ fn draw_panel(column: Column, height: Int) -> Html {
     """
 }
 
-fn draw_books(handout: Handout, stubs: [Stub]) -> List<Html> {
+fn draw_books(handout: Handout, page_stubs: [Stub]) -> List<Html> {
   var joined = Set.of(handout.ribbons.flat_map(ribbon => [ribbon.from, ribbon.to]))
-  joined.extend(stubs.map(stub => stub.place))
+  joined.extend(page_stubs.map(stub => stub.place))
   var books = List<Html>()
   for book, column in handout.chart.columns {
     name = label(:book, column.left + panel_padding + card_padding, 10 - name_height, column.name)

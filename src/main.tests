@@ -377,6 +377,7 @@ test "--rows doesn't count a page's empty rows" with scenarios {
   with_tool(() => {
     svg = crowded_page()
     expect card_counts([svg]) == [21] and svg.count("class=\"ribbon\"") == 8 + 4
+    expect stubs_in(svg) == ""
   })
 }
 
@@ -391,5 +392,27 @@ test "if a later page would be refused, none is saved" with scenarios {
     expect run.exit_code == 2 and run.stdout == ""
     expect read_file("talk-2.svg") == level_outline and read_file("talk-1.svg") is none
     expect run_command("talk-1.svg").exit_code == 2
+  })
+}
+
+// Lists the stubs in the chart as up or down, with gold ones marked.
+fn stubs_in(svg: Str) -> Text {
+  var found = List<Text>()
+  for line in svg.cut_text("class=\"legend\"").0.lines() {
+    path = line.strip_prefix("<path class=\"stub\" d=\"M") else continue
+    heights = path.split_text(" L").map(corner => corner.words().get(1)?.to_int() else panic("y"))
+    color = if line.contains("#f2b705") { "gold " } else { "" }
+    found.push(color + if heights[4] < heights[0] { "up" } else { "down" })
+  }
+
+  found.join(", ")
+}
+
+test "a curve between pages is a stub at each end, and nothing in between" with scenarios {
+  with_tool(() => {
+    expect storm_pages().map(svg => stubs_in(svg)) == ["down, down, down", "up, up", "up"]
+    expect nazareth_pages().map(svg => stubs_in(svg))
+      == ["gold down, down, down", "up, up", "gold up"]
+    expect doublet_pages().map(svg => stubs_in(svg)) == ["down", "up", ""]
   })
 }
