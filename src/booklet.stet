@@ -4,6 +4,7 @@ import ./breaks { Breaker, RowCount }
 import ./handout { Handout, Turns, name_height, narrowest }
 import ./header
 import ./legend
+import ./notes { Notes }
 import ./page { Strip, holds_every_card, is_in_rows }
 import ./paper { Sheet }
 import ./parts
@@ -19,17 +20,19 @@ data Booklet {
   sheet: Sheet,
   width: Int,
   strips: List<Strip>,
+  notes: Notes,
   turns: Turns,
   has_numbers: Bool,
 }
 
 // Where a page's parts go, and where it ends.
-data Stack { chart_top: Int, legend_top: Int, height: Int }
+data Stack { chart_top: Int, notes_top: Int, legend_top: Int, height: Int }
 
-fn stack(header_height: Int, chart_height: Int, has_numbers: Bool) -> Stack {
+fn stack(header_height: Int, chart_height: Int, notes_height: Int, has_numbers: Bool) -> Stack {
   chart_top = header_height + name_height
-  legend_top = chart_top + chart_height + chart_gap
-  Stack { chart_top, legend_top, height: legend_top + legend.height(has_numbers) }
+  notes_top = chart_top + chart_height + chart_gap
+  legend_top = notes_top + notes_height
+  Stack { chart_top, notes_top, legend_top, height: legend_top + legend.height(has_numbers) }
 }
 
 pub fn draw(whole: Handout, sheet: Sheet, most_rows: RowCount?) -> List<Leaf> {
@@ -40,11 +43,22 @@ pub fn draw(whole: Handout, sheet: Sheet, most_rows: RowCount?) -> List<Leaf> {
   header_height = header.draw(whole.title, "Page", [], [], width).height + header.two_line_banner
 
   has_numbers = whole.chart.has_numbers()
-  strips = Breaker.new(whole.books, whole.chart, whole.ribbons).strips(most_rows, chart_height => {
-    stack(header_height, chart_height, has_numbers).height <= sheet.room(width)
+  all_notes = Notes.new(whole.chart, width)
+  breaker = Breaker.new(whole.books, whole.chart, whole.ribbons, all_notes)
+  strips = breaker.strips(most_rows, (chart_height, notes_height) => {
+    stack(header_height, chart_height, notes_height, has_numbers).height <= sheet.room(width)
   })
 
-  booklet = Booklet { whole, sheet, width, strips, turns: whole.turns(), has_numbers }
+  booklet = Booklet {
+    whole,
+    sheet,
+    width,
+    strips,
+    notes: all_notes,
+    turns: whole.turns(),
+    has_numbers,
+  }
+
   List.filled_by(booklet.strips.size, at => booklet.draw_page(at))
 }
 
@@ -57,13 +71,17 @@ fn Booklet.draw_page(self, at: Size) -> Leaf {
 
   subtitle = "Page {at + 1} of {@strips.size}"
   top = header.draw(@whole.title, subtitle, @whole.lesson.titles, readings, @width)
-  Stack { chart_top, legend_top, height } = stack(top.height, chart.height, @has_numbers)
+  under = @notes.draw(@strips, @strips[at])
+  Stack { chart_top, notes_top, legend_top, height } =
+    stack(top.height, chart.height, under.height, @has_numbers)
   key = legend.draw(has_lesson: not readings.is_empty(), has_numbers: @has_numbers)
   picture: Html = """
     <g class="header">
     {top.parts}</g>
     <g class="chart" transform="translate({(top.width - chart.width) / 2} {chart_top})">
     {handout.draw_chart(part.handout, @turns, part.stubs)}</g>
+    <g class="notes" transform="translate(0 {notes_top})">
+    {under.parts}</g>
     <g class="legend" transform="translate(0 {legend_top})">
     {key}</g>
 

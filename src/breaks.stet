@@ -1,4 +1,5 @@
 // Decides which rows go on each page. It knows nothing of the lesson, so that can't move a break.
+import ./notes { Notes }
 import ./page { Page, Strip }
 import ./ribbons { Ribbon }
 import ./routes
@@ -7,20 +8,26 @@ import ./story { Book, Place }
 pub type RowCount = Int where it >= 1, "has to be at least 1"
 
 // `curves_at` has each curve under its lower end.
-pub type Breaker { books: [Book], chart: read Page, curves_at: Map<Place, List<Ribbon>> }
+pub type Breaker {
+  books: [Book],
+  chart: read Page,
+  notes: read Notes,
+  curves_at: Map<Place, List<Ribbon>>,
+}
 
-pub fn Breaker.new(books: [Book], chart: Page, ribbons: [Ribbon]) -> Breaker {
+pub fn Breaker.new(books: [Book], chart: Page, ribbons: [Ribbon], notes: Notes) -> Breaker {
   var curves_at = Map<Place, List<Ribbon>>()
   for curve in ribbons.filter(ribbon => not chart.is_level(ribbon)) {
     is_falling = chart.card(curve.from).top < chart.card(curve.to).top
     curves_at.get_or_insert(if is_falling { curve.to } else { curve.from }, []).push(curve)
   }
 
-  Breaker { books, chart, curves_at }
+  Breaker { books, chart, notes, curves_at }
 }
 
-// Returns each page's rows. `fits` says whether a page has room for a chart of some height.
-pub fn Breaker.strips(self, most_rows: RowCount?, fits: fn(Int) -> Bool) -> List<Strip> {
+// Returns each page's rows. `fits` says whether a page has room for its chart's and its notes'
+// heights.
+pub fn Breaker.strips(self, most_rows: RowCount?, fits: fn(Int, Int) -> Bool) -> List<Strip> {
   row_count = @chart.rows_with_cards()
   var strips = List<Strip>(), first: Size = 0
   while first < row_count {
@@ -34,18 +41,22 @@ pub fn Breaker.strips(self, most_rows: RowCount?, fits: fn(Int) -> Bool) -> List
 }
 
 // Returns the first row that doesn't fit, or else `limit`. A page always takes one row.
-fn Breaker.end_of_page(self, first: Size, limit: Size, fits: fn(Int) -> Bool) -> Size {
-  var curves = List<Ribbon>()
+fn Breaker.end_of_page(self, first: Size, limit: Size, fits: fn(Int, Int) -> Bool) -> Size {
+  var curves = List<Ribbon>(), note_heights = Map<Int, Int>()
   for row in first..limit {
     strip = Strip { first, end: row + 1 }
     for place in @chart.places_on(Strip { first: row, end: row + 1 }) {
+      if @chart.card(place).number is some(number) {
+        note_heights[number] = @notes.height(number, strip)
+      }
+
       if @curves_at.get(place) is some(ending) {
         curves.append(ending.filter(curve => @chart.is_whole_on(strip, curve)))
       }
     }
 
     chart_height = @chart.cut_height(strip, routes.gaps_needed(@books, curves))
-    if row > first and not fits(chart_height) { return row }
+    if row > first and not fits(chart_height, note_heights.values().sum()) { return row }
   }
 
   limit

@@ -14,13 +14,18 @@ fn handout_of(books: [Book]) -> Handout {
   Handout { title: "", books, ribbons: found, lesson: Lesson {}, chart }
 }
 
+// They're narrow, so that many notes wrap.
+fn notes_of(whole: Handout) -> Notes { Notes.new(whole.chart, 300) }
+
 fn strips_of(whole: Handout, most_rows: RowCount?, room: Int) -> List<Strip> {
-  Breaker.new(whole.books, whole.chart, whole.ribbons).strips(most_rows, height => height <= room)
+  Breaker.new(whole.books, whole.chart, whole.ribbons, notes_of(whole))
+    .strips(most_rows, (chart_height, notes_height) => chart_height + notes_height <= room)
 }
 
 // Goes by the page that would really be drawn.
 fn would_fit(whole: Handout, strip: Strip, room: Int) -> Bool {
-  parts.cut(whole, strip).handout.chart.height <= room
+  notes_height = notes_of(whole).draw([strip], strip).height
+  parts.cut(whole, strip).handout.chart.height + notes_height <= room
 }
 
 type Room = Int where 0 <= it <= 800
@@ -50,7 +55,9 @@ test "a page takes rows until the next wouldn't fit" (
 
 test "a row only fits if the empty rows that its curves need do too" {
   whole = handout_of(books_of("abxcd efxgh x dcxba hgxfe"))
-  height = 5 * 52 + 2 * 37
-  expect strips_of(whole, none, height) == [Strip { first: 0, end: 5 }]
-  expect strips_of(whole, none, height - 1).map(strip => strip.end) == [4, 5]
+  all_notes = notes_of(whole)
+  breaker = Breaker.new(whole.books, whole.chart, whole.ribbons, all_notes)
+  room = 5 * 52 + 2 * 37
+  expect breaker.strips(none, (height, _) => height <= room) == [Strip { first: 0, end: 5 }]
+  expect breaker.strips(none, (height, _) => height < room).map(strip => strip.end) == [4, 5]
 }

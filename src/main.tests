@@ -377,12 +377,15 @@ test "--rows doesn't count a page's empty rows" with scenarios {
   with_tool(() => {
     svg = crowded_page()
     expect card_counts([svg]) == [21] and svg.count("class=\"ribbon\"") == 8 + 4
-    expect stubs_in(svg) == ""
+    expect stubs_in(svg) == "" and notes_in(svg).is_empty()
   })
 }
 
 test "a row that's too tall for any page gets one to itself" with scenarios {
-  with_tool(() => expect card_counts(tall_pages()) == [1, 1])
+  with_tool(() => {
+    pages = tall_pages()
+    expect card_counts(pages) == [1, 1] and pages.all(svg => notes_in(svg).is_empty())
+  })
 }
 
 test "if a later page would be refused, none is saved" with scenarios {
@@ -414,5 +417,31 @@ test "a curve between pages is a stub at each end, and nothing in between" with 
     expect nazareth_pages().map(svg => stubs_in(svg))
       == ["gold down, down, down", "up, up", "gold up"]
     expect doublet_pages().map(svg => stubs_in(svg)) == ["down", "up", ""]
+  })
+}
+
+// Lists each note as its number, and then its lines.
+fn notes_in(svg: Str) -> List<Text> {
+  groups = svg.cut_text("class=\"legend\"").0.split_text("<g class=\"note\">").list()
+  groups[1..].map(group => {
+    group.lines().filter(line => line.starts_with("<text")).map(line => first_text(line)).join(" ")
+  })
+}
+
+test "a note names all of a number's cards on other pages" with scenarios {
+  with_tool(() => {
+    pages = storm_pages()
+    expect notes_in(pages[0]) == [
+      "1 Mark 6:1-6 (p. 3) · Matthew 13:53-58 (p. 3)",
+      "2 Matthew 8:14-15 (p. 2)",
+      "3 Matthew 9:1-8 (p. 2)",
+    ]
+    expect notes_in(pages[1]) == [
+      "2 Luke 4:38-39 (p. 1) · Mark 1:29-31 (p. 1)",
+      "3 Luke 5:17-26 (p. 1) · Mark 2:1-12 (p. 1)",
+    ]
+    expect badges(pages[1]) == "8:4-8=4 4:1-9=4 8:14-15=2 9:1-8=3 13:1-9=4"
+    expect notes_in(pages[2]) == ["1 Luke 4:16-30 (p. 1)"]
+    expect notes_in(doublet_pages()[1]) == ["1 Mark 8:11-13 (p. 1) · Matthew 12:38-42 (p. 1)"]
   })
 }
