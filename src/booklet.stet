@@ -10,6 +10,7 @@ import ./paper { Sheet }
 import ./parts
 
 const chart_gap = 20  // between the columns and what's under them
+const notes_gap = 12  // between the notes and the legend
 
 // One page, ready to save.
 pub data Leaf { svg: Text, has_lesson: Bool }
@@ -31,8 +32,12 @@ data Stack { chart_top: Int, notes_top: Int, legend_top: Int, height: Int }
 fn stack(header_height: Int, chart_height: Int, notes_height: Int, has_numbers: Bool) -> Stack {
   chart_top = header_height + name_height
   notes_top = chart_top + chart_height + chart_gap
-  legend_top = notes_top + notes_height
-  Stack { chart_top, notes_top, legend_top, height: legend_top + legend.height(has_numbers) }
+
+  // A page has a stub just when one of its numbers is on another page too, and so has a note.
+  has_stubs = notes_height > 0
+  legend_top = notes_top + if has_stubs { notes_height + notes_gap } else { 0 }
+  height = legend_top + legend.height(has_numbers, has_stubs)
+  Stack { chart_top, notes_top, legend_top, height }
 }
 
 pub fn draw(whole: Handout, sheet: Sheet, most_rows: RowCount?) -> List<Leaf> {
@@ -74,7 +79,11 @@ fn Booklet.draw_page(self, at: Size) -> Leaf {
   under = @notes.draw(@strips, @strips[at])
   Stack { chart_top, notes_top, legend_top, height } =
     stack(top.height, chart.height, under.height, @has_numbers)
-  key = legend.draw(has_lesson: not readings.is_empty(), has_numbers: @has_numbers)
+  key = legend.draw(
+    has_lesson: not readings.is_empty(),
+    has_numbers: @has_numbers,
+    has_stubs: not part.stubs.is_empty(),
+  )
   picture: Html = """
     <g class="header">
     {top.parts}</g>

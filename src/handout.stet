@@ -49,6 +49,7 @@ pub fn draw(handout: Handout) -> Text {
   key = legend.draw(
     has_lesson: not handout.lesson.places.is_empty(),
     has_numbers: handout.chart.has_numbers(),
+    has_stubs: false,
   )
 
   svg: Html = """
@@ -84,7 +85,7 @@ fn sheet_for(top: Header, chart: Page) -> Sheet {
   chart_left = (width - chart.width) / 2
   chart_top = margin + top.height + name_height
   legend_top = chart_top + chart.height + 20
-  height = legend_top + legend.height(chart.has_numbers()) + margin
+  height = legend_top + legend.height(chart.has_numbers(), has_stubs: false) + margin
   Sheet { width, height, chart_left, chart_top, legend_top }
 }
 

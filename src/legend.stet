@@ -3,17 +3,18 @@ import markup
 import ./badge
 import ./drawing { CardStyle, Point, Stroke, curve, frame, label }
 import ./lettering { Face }
+import ./stubs
 
 const line_height = 16
 const line_gap = 10
 const swatch_width = 34
 
-// The badge gets a line of its own, since the narrowest picture has no room for it on the first.
-pub fn height(has_numbers: Bool) -> Int {
-  if has_numbers { 2 * line_height + line_gap } else { line_height }
+// The badge and the stub each get a line, since the narrowest picture has no room on the first.
+pub fn height(has_numbers: Bool, has_stubs: Bool) -> Int {
+  line_height + [has_numbers, has_stubs].count(it => it) * (line_height + line_gap)
 }
 
-pub fn draw(has_lesson: Bool, has_numbers: Bool) -> List<Html> {
+pub fn draw(has_lesson: Bool, has_numbers: Bool, has_stubs: Bool) -> List<Html> {
   var entries: List<(Html, Text)> = [
     (ribbon(8, 8, Stroke { color: drawing.level_color, thickness: 12 }), "Same order"),
     (ribbon(14, 2, Stroke { color: drawing.curve_colors[0], thickness: 5 }), "Different order"),
@@ -31,6 +32,13 @@ pub fn draw(has_lesson: Bool, has_numbers: Bool) -> List<Html> {
     sample = badge.draw(1, (swatch_width - badge.width(1)) / 2, 0)
     meaning = "Episodes that move are numbered. Cards with the same number are parallel."
     parts.push(entry(sample, meaning, 0, line_height + line_gap))
+  }
+
+  if has_stubs {
+    start = Point { x: (swatch_width - stubs.length) / 2, y: 2 }
+    sample = stubs.arrow(start, across: stubs.length, down: 14, color: drawing.curve_colors[0])
+    meaning = "Goes to an earlier page (up) or a later one (down). See its number’s note."
+    parts.push(entry(sample, meaning, 0, height(has_numbers, has_stubs) - line_height))
   }
 
   parts

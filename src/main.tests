@@ -445,3 +445,11 @@ test "a note names all of a number's cards on other pages" with scenarios {
     expect notes_in(doublet_pages()[1]) == ["1 Mark 8:11-13 (p. 1) · Matthew 12:38-42 (p. 1)"]
   })
 }
+
+test "the legend only explains stubs on a page that has one" with scenarios {
+  with_tool(() => {
+    explanation = "an earlier page (up) or a later one (down)"
+    expect doublet_pages().map(svg => svg.contains(explanation)) == [true, true, false]
+    expect not run_command("-", input: doublet).stdout.contains(explanation)
+  })
+}
