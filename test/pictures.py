@@ -17,14 +17,18 @@ GOLD_CARD, GOLD_RIBBON, LEVEL_RIBBON = "#ffe58a", "#f2b705", "#b4cbe0"
 INK = "#22282f"
 
 
-def draw(books, lesson, options):
+def run_program(books, lesson, options):
     lines = [f"lesson: {name}" for name in lesson]
     for name, episodes in books.items():
         lines += [f"[{name}]"] + [" | ".join(episode) for episode in episodes]
     command = [os.environ["PROGRAM"], "-", *options]
     run = subprocess.run(command, input="\n".join(lines).encode(), capture_output=True)
     assert run.returncode == 0, run.stderr
-    return tree.fromstring(run.stdout)
+    return run.stdout
+
+
+def draw(books, lesson, options):
+    return tree.fromstring(run_program(books, lesson, options))
 
 
 def of_class(parent, name):
@@ -52,15 +56,15 @@ def box_of(shape):
 
 
 # Yields the box of each shape in a group, measured from the picture's corner.
-def placed_boxes(element, x=0, y=0):
+def placed_boxes(element, x=0, y=0, measure=box_of):
     if element.get("transform"):
         move = re.fullmatch(r"translate\((-?\d+) (-?\d+)\)", element.get("transform"))
         x, y = x + int(move[1]), y + int(move[2])
     if element.tag == SVG + "g":
         for child in element:
-            yield from placed_boxes(child, x, y)
+            yield from placed_boxes(child, x, y, measure)
     else:
-        box = box_of(element)
+        box = measure(element)
         yield Box(box.left + x, box.right + x, box.top + y, box.bottom + y)
 
 
@@ -135,7 +139,7 @@ def curves_of(path):
 # Returns the two cards that each ribbon touches, and how it's drawn.
 def read_joins(chart, cards):
     layers = [child.get("class") for child in chart]
-    assert layers == sorted(layers, key=["ribbon", "panel", "ends", "book"].index)
+    assert layers == sorted(layers, key=["ribbon", "panel", "ends", "stub", "book"].index)
 
     by_right = {(card.right, (card.top + card.bottom) // 2): card for card in cards}
     by_left = {(card.left, (card.top + card.bottom) // 2): card for card in cards}
@@ -168,7 +172,7 @@ def parallels(cards):
 # reaches a card. It mustn't vanish, or the eye couldn't follow it.
 def read_panels(chart, cards):
     panels = of_class(chart, "panel")
-    assert len(panels) == cards[-1].column + 1
+    assert len(panels) == len(of_class(chart, "book"))
     for panel in panels:
         assert min(bytes.fromhex(panel.get("fill").removeprefix("#"))) >= 200
         assert 0.65 <= float(panel.get("fill-opacity")) <= 0.85
@@ -377,28 +381,33 @@ def lettered_outline(words):
     }
 
 
-# In each of these, one part of the lesson once ran into the other's card in the middle book.
-check(lettered_outline("bcdae aec aedcb"), ["b", "c"], "--keep-order")
-check(lettered_outline("aedcb le bkial"), ["a", "e"], "--keep-order")
+def main():
+    # In each of these, one part of the lesson once ran into the other's card in the middle book.
+    check(lettered_outline("bcdae aec aedcb"), ["b", "c"], "--keep-order")
+    check(lettered_outline("aedcb le bkial"), ["a", "e"], "--keep-order")
 
-# The lesson's two parts both pass the middle book, and swap places as they do.
-check(lettered_outline("abdec cdye ecdba"), ["a", "b"], "--keep-order")
+    # The lesson's two parts both pass the middle book, and swap places as they do.
+    check(lettered_outline("abdec cdye ecdba"), ["a", "b"], "--keep-order")
 
-# Eight tags curve past the middle book, and five rows only have six gaps.
-five_books = lettered_outline("abxcd efxgh x dcxba hgxfe")
-check(five_books, ["a", "g"], "--keep-order")
-check(five_books, [], "--keep-order")
+    # Eight tags curve past the middle book, and five rows only have six gaps.
+    five_books = lettered_outline("abxcd efxgh x dcxba hgxfe")
+    check(five_books, ["a", "g"], "--keep-order")
+    check(five_books, [], "--keep-order")
 
-for seed in range(300):
-    print("seed", seed)
-    rng = random.Random(seed)
-    books = small_outline(rng)
-    check(books, random_lesson(rng, books))
-    books = crowded_outline(rng)
-    check(books, random_lesson(rng, books), "--keep-order")
+    for seed in range(300):
+        print("seed", seed)
+        rng = random.Random(seed)
+        books = small_outline(rng)
+        check(books, random_lesson(rng, books))
+        books = crowded_outline(rng)
+        check(books, random_lesson(rng, books), "--keep-order")
 
-# Both are far larger than the four Gospels taken verse by verse.
-for book_count, story_size in [(4, 5000), (66, 200)]:
-    books = large_outline(random.Random(1), book_count, story_size)
-    level_count = check(books, [books["Book 0"][0].tag, "Book 3 100"])
-    assert level_count > 0.5 * (book_count - 1) * story_size, level_count
+    # Both are far larger than the four Gospels taken verse by verse.
+    for book_count, story_size in [(4, 5000), (66, 200)]:
+        books = large_outline(random.Random(1), book_count, story_size)
+        level_count = check(books, [books["Book 0"][0].tag, "Book 3 100"])
+        assert level_count > 0.5 * (book_count - 1) * story_size, level_count
+
+
+if __name__ == "__main__":
+    main()
