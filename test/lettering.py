@@ -1,6 +1,7 @@
 #!/usr/bin/env python3
 # Has Chromium measure each line of text, since the program only estimates widths, and the SVG's
-# coordinates don't show whether a line runs off its card or out of the picture.
+# coordinates don't show whether a line runs off its card or out of the picture. It also has
+# Chromium print pages, to see that each takes one sheet of its paper.
 import html
 import json
 import os
@@ -14,7 +15,7 @@ MEASURE = """<pre id="report"></pre><script>
 const ruler = document.createElement("canvas").getContext("2d");
 ruler.font = "100px Arial, Helvetica, 'Liberation Sans', sans-serif";
 const report = { has_arial: Math.round(ruler.measureText("Mark").width) == 222, lines: 0, cut: [] };
-Object.assign(report, { badges: 0, covered: [] });
+Object.assign(report, { badges: 0, covered: [], notes: 0 });
 
 function isInside(text, shape) {
   const [inner, outer] = [text, shape].map(each => each.getBoundingClientRect());
@@ -30,6 +31,7 @@ function overlaps(text, shape) {
 
 for (const svg of document.querySelectorAll("svg")) {
   svg.style.width = `${svg.viewBox.baseVal.width}px`;
+  svg.style.height = `${svg.viewBox.baseVal.height}px`;
   const books = [...svg.querySelectorAll(".book")], panels = svg.querySelectorAll(".panel");
   for (const text of svg.querySelectorAll("text")) {
     // Text belongs in the frame that's drawn before it, and a book's name in its panel.
@@ -38,6 +40,15 @@ for (const svg of document.querySelectorAll("svg")) {
     const shapes = [svg, frame, panels[books.indexOf(text.parentNode)]].filter(shape => shape);
     if (!shapes.every(shape => isInside(text, shape))) report.cut.push(text.textContent);
     report.lines += 1;
+  }
+
+  // All that's on a page is 10 mm from its edges.
+  for (const page of svg.querySelectorAll(".page")) {
+    const [inner, outer] = [page, svg].map(each => each.getBoundingClientRect());
+    const margins = ["left", "right", "top", "bottom"].map(at => Math.abs(inner[at] - outer[at]));
+    const millimeters = Math.min(...margins) / outer.width * parseFloat(svg.getAttribute("width"));
+    if (!isInside(page, svg) || millimeters < 10) report.cut.push(page.textContent);
+    report.notes += page.querySelectorAll(".note").length;
   }
 
   for (const badge of svg.querySelectorAll(".episode > .badge")) {
@@ -85,6 +96,24 @@ def draw_numbered(count, reference, episode):
     return draw_outline("\n".join(["lesson: 0", "[A]", *lines, "[B]", *reversed(lines)]))
 
 
+# The first page has a long note, which names the same episode many times.
+def draw_page(paper, title="Title", book="Book", reference="1", episode="Episode"):
+    line = f"{reference} | {episode} | a"
+    outline = "\n".join([f"title: {title}\nlesson: a\n[A]", line, f"[{book}]", *[line] * 12])
+    command = [os.environ["PROGRAM"], "-", "--rows", "1", "-o", "out", "--paper", *paper.split()]
+    subprocess.run(command, input=outline.encode(), capture_output=True, check=True)
+    return Path("out-1.svg").read_bytes()
+
+
+# Returns the size in points of each sheet that it takes.
+def print_page(svg):
+    Path("print.svg").write_bytes(svg)
+    command = [browser, *flags, "--print-to-pdf=print.pdf", Path("print.svg").resolve().as_uri()]
+    subprocess.run(command, capture_output=True, check=True, timeout=60)
+    sizes = re.findall(rb"/MediaBox \[0 0 (\S+) (\S+)\]", Path("print.pdf").read_bytes())
+    return [(round(float(width)), round(float(height))) for width, height in sizes]
+
+
 browser = shutil.which("chromium") or skip("Chromium isn't installed")
 fields = ["title", "book", "reference", "episode"]
 pictures = [draw(**{field: sample}) for field in fields for sample in SAMPLES]
@@ -95,16 +124,28 @@ numbered = [(1, reference, episode) for reference in SAMPLES for episode in ["",
 numbered += [(1, "1" * size, "i" * 47) for size in range(15, 25)]
 numbered += [(1000, SAMPLES[1], "")]
 pictures += [draw_numbered(*arguments) for arguments in numbered]
+paged = [draw_page("a4", **{field: sample}) for field in fields for sample in SAMPLES]
+paged += [draw_page("letter --landscape", **{field: WORDS[0]}) for field in fields]
+pictures += paged
 page = Path("page.html").resolve()
 page.write_bytes(b"<!doctype html><meta charset='utf-8'>" + b"".join(pictures) + MEASURE.encode())
 
 # Chromium's own sandbox won't start as root, and it only opens the page that was just written.
-flags = ["--headless", "--no-sandbox", "--disable-gpu", "--user-data-dir=profile", "--dump-dom"]
-run = subprocess.run([browser, *flags, page.as_uri()], capture_output=True, check=True, timeout=60)
+flags = ["--headless", "--no-sandbox", "--disable-gpu", "--user-data-dir=profile"]
+command = [browser, *flags, "--dump-dom", page.as_uri()]
+run = subprocess.run(command, capture_output=True, check=True, timeout=60)
 report = json.loads(html.unescape(re.search('id="report">(.*?)</pre>', run.stdout.decode())[1]))
 if not report["has_arial"]:
     skip("no font with Arial's widths is installed")
 assert report["lines"] >= len(fields) * len(pictures)
 assert report["cut"] == [], report["cut"]
-assert report["badges"] == 2 * sum(count for count, *_ in numbered)
+assert report["badges"] == 2 * sum(count for count, *_ in numbered) + 2 * len(paged)
+assert report["notes"] == len(paged)
 assert report["covered"] == [], report["covered"]
+
+# The last is a browser that keeps margins of its own.
+assert print_page(draw_page("letter")) == [(612, 792)]
+assert print_page(draw_page("letter --landscape")) == [(792, 612)]
+assert print_page(draw_page("a4", episode=SAMPLES[2] * 9)) == [(595, 842)]
+assert print_page(draw_page("a4 --landscape")) == [(842, 595)]
+assert print_page(draw_page("a4").replace(b"margin: 0", b"margin: 30mm 10mm")) == [(595, 842)]
