@@ -5,7 +5,7 @@ import ./handout { Handout, Turns, name_height, narrowest }
 import ./header
 import ./legend
 import ./notes { Notes }
-import ./page { Strip, holds_every_card, is_in_rows }
+import ./page { Strip, is_cut_from }
 import ./paper { Sheet }
 import ./parts
 
@@ -41,7 +41,7 @@ fn stack(header_height: Int, chart_height: Int, notes_height: Int, has_numbers: 
 }
 
 pub fn draw(whole: Handout, sheet: Sheet, most_rows: RowCount?) -> List<Leaf> {
-  proved require holds_every_card(whole.chart) and is_in_rows(whole.chart)
+  proved require whole.chart.is_sound()
 
   // These leave out the lesson's own banner, so that it can't move a page break.
   width = header.draw(whole.title, "", [], [], max(whole.chart.width, narrowest)).width
@@ -68,6 +68,11 @@ pub fn draw(whole: Handout, sheet: Sheet, most_rows: RowCount?) -> List<Leaf> {
 }
 
 fn Booklet.draw_page(self, at: Size) -> Leaf {
+  proved require @whole.chart.is_sound() and @whole.chart.is_split_into(@strips)
+  claim before handout.draw_chart(drawn, _, _) {
+    at < @strips.size and is_cut_from(drawn.chart, @whole.chart, @strips[at])
+  }
+
   part = parts.cut(@whole, @strips[at])
   chart = part.handout.chart
   readings = @whole.lesson.places.map(place => {

@@ -1,6 +1,6 @@
 // Decides which rows go on each page. It knows nothing of the lesson, so that can't move a break.
 import ./notes { Notes }
-import ./page { Page, Strip }
+import ./page { Page, Strip, are_in_turn }
 import ./ribbons { Ribbon }
 import ./routes
 import ./story { Book, Place }
@@ -28,9 +28,16 @@ pub fn Breaker.new(books: [Book], chart: Page, ribbons: [Ribbon], notes: Notes) 
 // Returns each page's rows. `fits` says whether a page has room for its chart's and its notes'
 // heights.
 pub fn Breaker.strips(self, most_rows: RowCount?, fits: fn(Int, Int) -> Bool) -> List<Strip> {
+  claim if @chart.is_sound() { @chart.is_split_into(result) }
+  claim if most_rows is some(most) {
+    every strip in result { strip.end - strip.first <= most }
+  }
+
   row_count = @chart.rows_with_cards()
   var strips = List<Strip>(), first: Size = 0
   while first < row_count {
+    invariant first <= row_count and are_in_turn(strips, first)
+
     left = row_count - first
     end = @end_of_page(first, first + min(left, most_rows else left), fits)
     strips.push(Strip { first, end })
@@ -42,6 +49,8 @@ pub fn Breaker.strips(self, most_rows: RowCount?, fits: fn(Int, Int) -> Bool) ->
 
 // Returns the first row that doesn't fit, or else `limit`. A page always takes one row.
 fn Breaker.end_of_page(self, first: Size, limit: Size, fits: fn(Int, Int) -> Bool) -> Size {
+  claim if first < limit { first < result <= limit }
+
   var curves = List<Ribbon>(), note_heights = Map<Int, Int>()
   for row in first..limit {
     strip = Strip { first, end: row + 1 }

@@ -10,7 +10,7 @@ import ./handout { Handout }
 import ./lesson { is_taught }
 import ./numbers { is_read_before }
 import ./outline
-import ./page { disagree, holds_every_card, is_in_rows, shows }
+import ./page { disagree, shows }
 import ./paper { Paper, Sheet }
 import ./ribbons { Ribbon, is_called_for, tag_at }
 import ./routes
@@ -124,7 +124,7 @@ fn page_name(stem: system.Setting, number: Int) -> Text { "{stem}-{number}.svg" 
 fn compose(typed: outline.Outline, options: Options) -> Handout {
   // Only its lesson can be refused.
   claim if fails { lesson.find failed _ }
-  claim if succeeds { holds_every_card(result.chart) and is_in_rows(result.chart) }
+  claim if succeeds { result.chart.is_sound() }
 
   // It has the books that were typed, each in a column with its episodes in order.
   claim if succeeds {

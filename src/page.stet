@@ -174,7 +174,7 @@ pub spec fn disagree(books: [Book], first: Ribbon, second: Ribbon) -> Bool {
 pub fn lay_out(books: [Book], rows: [List<Int>], least_gaps: Size, numbers: Numbers) -> Page {
   proved require keeps_order(books, rows)
   claim shows(result.columns, books)
-  claim holds_every_card(result) and is_in_rows(result)
+  claim result.is_sound()
   claim result.gaps.size >= least_gaps
   claim every first: Ribbon, second: Ribbon {
     if disagree(books, first, second) { not (result.is_level(first) and result.is_level(second)) }

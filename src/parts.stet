@@ -1,7 +1,7 @@
 // Cuts one page's part out of the whole handout.
 import ./handout { Handout }
 import ./lesson { Lesson }
-import ./page { Page, Strip }
+import ./page { Page, Strip, is_cut_from }
 import ./ribbons { Ribbon }
 import ./routes
 import ./story { Book, Place }
@@ -11,6 +11,9 @@ import ./stubs { Stub }
 pub data Part { handout: Handout, stubs: List<Stub> }
 
 pub fn cut(whole: Handout, strip: Strip) -> Part {
+  proved require whole.chart.is_sound() and strip.first < strip.end < whole.chart.gaps.size
+  claim result.handout.chart.is_sound() and is_cut_from(result.handout.chart, whole.chart, strip)
+
   chart = whole.chart
   books = List.filled_by(whole.books.size, at => {
     (first, end) = (chart.cards_above(at, strip.first), chart.cards_above(at, strip.end))
