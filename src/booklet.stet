@@ -69,8 +69,9 @@ pub fn draw(whole: Handout, sheet: Sheet, most_rows: RowCount?) -> List<Leaf> {
 
 fn Booklet.draw_page(self, at: Size) -> Leaf {
   proved require @whole.chart.is_sound() and @whole.chart.is_split_into(@strips)
+  proved require @notes.chart == @whole.chart and at < @strips.size
   claim before handout.draw_chart(drawn, _, _) {
-    at < @strips.size and is_cut_from(drawn.chart, @whole.chart, @strips[at])
+    is_cut_from(drawn.chart, @whole.chart, @strips[at])
   }
 
   part = parts.cut(@whole, @strips[at])
@@ -81,7 +82,7 @@ fn Booklet.draw_page(self, at: Size) -> Leaf {
 
   subtitle = "Page {at + 1} of {@strips.size}"
   top = header.draw(@whole.title, subtitle, @whole.lesson.titles, readings, @width)
-  under = @notes.draw(@strips, @strips[at])
+  under = @notes.draw(@strips, at)
   Stack { chart_top, notes_top, legend_top, height } =
     stack(top.height, chart.height, under.height, @has_numbers)
   key = legend.draw(

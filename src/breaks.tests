@@ -24,7 +24,12 @@ fn strips_of(whole: Handout, most_rows: RowCount?, room: Int) -> List<Strip> {
 
 // Goes by the page that would really be drawn.
 fn would_fit(whole: Handout, strip: Strip, room: Int) -> Bool {
-  notes_height = notes_of(whole).draw([strip], strip).height
+  strips = [
+    Strip { first: 0, end: strip.first },
+    strip,
+    Strip { first: strip.end, end: whole.chart.rows_with_cards() },
+  ].filter(other => other.first < other.end)
+  notes_height = notes_of(whole).draw(strips, min(strip.first, 1)).height
   parts.cut(whole, strip).handout.chart.height + notes_height <= room
 }
 

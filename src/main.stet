@@ -12,7 +12,7 @@ import ./numbers { is_read_before }
 import ./outline
 import ./page { disagree, shows }
 import ./paper { Paper, Sheet }
-import ./ribbons { Ribbon, is_called_for, tag_at }
+import ./ribbons { Ribbon, are_parallel, is_called_for, tag_at }
 import ./routes
 import ./rows
 import ./story { Place }
@@ -173,6 +173,15 @@ fn compose(typed: outline.Outline, options: Options) -> Handout {
     }
   }
 
+  // Parallels without a number are all in one row, so no page break can part them.
+  claim if succeeds {
+    every one: Place, other: Place {
+      if are_parallel(result.books, one, other) and result.chart.number_at(one) is none {
+        result.chart.card(one).top == result.chart.card(other).top
+      }
+    }
+  }
+
   // A card only has a number if its tag has a curve.
   claim if succeeds {
     every place: Place {
@@ -216,17 +225,21 @@ fn compose(typed: outline.Outline, options: Options) -> Handout {
   found = ribbons.find(books)
   row_of = rows.assign(books, found)
   curves = rows.curves(found, row_of)
+  numbered = numbers.assign(books, curves)
+  prove every one: Place, other: Place {
+    if are_parallel(books, one, other) and not numbered.has(tag_at(books, one)) {
+      row_of[one.book][one.index] == row_of[other.book][other.index]
+    }
+  } by {
+    rows.level_throughout(books, row_of, one, other)
+  }
+
   Handout {
     title: typed.title else "Parallel stories",
     books,
     ribbons: found,
     lesson: highlighted,
-    chart: page.lay_out(
-      books,
-      row_of,
-      routes.gaps_needed(books, curves),
-      numbers.assign(books, curves),
-    ),
+    chart: page.lay_out(books, row_of, routes.gaps_needed(books, curves), numbered),
   }
 }
 

@@ -9,24 +9,34 @@ import ./story { Place }
 const badge_gap = 8
 const note_gap = 7
 
-// `places` are the number's cards on other pages, by column and then downward.
-data Note { number: Int, places: List<Place> }
+data Citation { place: Place, page_number: Int }
+
+// It cites the number's cards on other pages, by column and then downward.
+data Note { number: Int, citations: List<Citation> }
 
 // A page's notes, stacked from the top.
 pub data Drawn { parts: List<Html> = [], height: Size = 0 }
 
 // Makes the notes for any page of one chart.
 pub type Notes {
-  chart: read Page,
+  pub readonly chart: read Page,
   cards_with: Map<Int?, List<Place>>,  // by their number
   indent: Int,
   reading_width: Int,  // the most that a line has for one reading, without its page
   page_width: Int,
 }
+  claim @chart.is_sound()
+  claim every number: Int, place: Place {
+    (@cards_with.get(number) is some(places) and places.has(place))
+      == (@chart.number_at(place) == number)
+  }
 
 // A note's height decides the page breaks, so it can't depend on them. So every reading gets room
 // for the highest page number that there could be.
 pub fn Notes.new(chart: Page, width: Int) -> Notes {
+  proved require chart.is_sound()
+  claim result.chart == chart
+
   row_count = chart.rows_with_cards()
   cards_with =
     chart.places_on(Strip { first: 0, end: row_count }).group_by(place => chart.card(place).number)
@@ -35,34 +45,84 @@ pub fn Notes.new(chart: Page, width: Int) -> Notes {
   Notes { chart, cards_with, indent, reading_width: width - indent - page_width, page_width }
 }
 
-fn Notes.elsewhere(self, number: Int, strip: Strip) -> List<Place> {
+fn Notes.citations(self, number: Int, strips: [Strip], strip: Strip) -> List<Citation> {
+  claim every place: Place {
+    result.any(citation => citation.place == place)
+      == (@chart.number_at(place) == number and not @chart.shows_on(strip, place))
+  }
+
+  claim if @chart.is_split_into(strips) {
+    every citation in result { is_right(citation, @chart, strips) }
+  }
+
   places = @cards_with.get(number) else panic("some card has the number")
-  places.filter(place => not @chart.is_on(strip, place))
+  places
+    .filter(place => not @chart.is_on(strip, place))
+    .map(place => Citation { place, page_number: @chart.page_number(strips, place) })
 }
 
-fn Notes.on(self, strip: Strip) -> List<Note> {
-  var numbers = @chart.places_on(strip).filter_map(place => @chart.card(place).number).sorted()
-  numbers.dedup()
-  numbers
-    .map(number => Note { number, places: @elsewhere(number, strip) })
-    .filter(note => not note.places.is_empty())
+spec fn is_right(citation: Citation, chart: Page, strips: [Strip]) -> Bool {
+  strips.get(citation.page_number - 1) is some(strip) and chart.shows_on(strip, citation.place)
 }
 
-// The room that a number's note takes on a page, which is 0 if it needs none.
+fn Notes.on(self, strips: [Strip], at: Size) -> List<Note> {
+  proved require @chart.is_split_into(strips) and at < strips.size
+
+  // Any card that shares a number with one on the page is there too, or in that number's note.
+  claim every here: Place, other: Place {
+    number = @chart.number_at(here)
+    if @chart.shows_on(strips[at], here)
+        and number is not none
+        and @chart.number_at(other) == number {
+      @chart.shows_on(strips[at], other) or any note in result {
+        note.number == number and note.citations.any(citation => citation.place == other)
+      }
+    }
+  }
+
+  // A note only names cards with its number, and sends the reader to the other page that has each.
+  claim every note in result {
+    every citation in note.citations {
+      @chart.number_at(citation.place) == note.number
+        and is_right(citation, @chart, strips)
+        and citation.page_number != at + 1
+    }
+  }
+
+  @numbers_on(strips[at])
+    .map(number => Note { number, citations: @citations(number, strips, strips[at]) })
+    .filter(note => not note.citations.is_empty())
+}
+
+fn Notes.numbers_on(self, strip: Strip) -> List<Int> {
+  proved require strip.first <= strip.end < @chart.gaps.size
+  claim every place: Place {
+    if @chart.shows_on(strip, place) and @chart.number_at(place) is some(number) {
+      result.has(number)
+    }
+  }
+
+  Set.of(@chart.places_on(strip).filter_map(place => @chart.card(place).number)).keys().sorted()
+}
+
+// The room that a number's note takes on a page, which is 0 if it needs none. The breaks
+// aren't known yet, and don't matter.
 pub fn Notes.height(self, number: Int, strip: Strip) -> Size {
-  height_of(@lines(@elsewhere(number, strip), _ => 0))
+  height_of(@lines(@citations(number, strips: [], strip: strip)))
 }
 
 fn height_of(lines: [Text]) -> Size {
   if lines.is_empty() { 0 } else { lines.size * Face.body.line_height + note_gap }
 }
 
-pub fn Notes.draw(self, strips: [Strip], strip: Strip) -> Drawn {
+pub fn Notes.draw(self, strips: [Strip], at: Size) -> Drawn {
+  proved require @chart.is_split_into(strips) and at < strips.size
+
   var drawn = Drawn {}
-  for note in @on(strip) {
-    lines = @lines(note.places, place => @chart.page_number(strips, place))
-    labels = List.filled_by(lines.size, at => {
-      label(:body, @indent, drawn.height + at * Face.body.line_height, lines[at])
+  for note in @on(strips, at) {
+    lines = @lines(note.citations)
+    labels = List.filled_by(lines.size, line => {
+      label(:body, @indent, drawn.height + line * Face.body.line_height, lines[line])
     })
 
     drawn.parts.push("<g class=\"note\">\n{badge.draw(note.number, 0, drawn.height)}{labels}</g>\n")
@@ -73,10 +133,10 @@ pub fn Notes.draw(self, strips: [Strip], strip: Strip) -> Drawn {
 }
 
 // Wraps between readings, and inside one only if it's too long for a line.
-fn Notes.lines(self, places: [Place], page_of: fn(Place) -> Int) -> List<Text> {
+fn Notes.lines(self, citations: [Citation]) -> List<Text> {
   var lines = List<Text>(), used = 0
-  for at, place in places {
-    reading = @chart.reading(place)
+  for at, citation in citations {
+    reading = @chart.reading(citation.place)
     width = Face.body.width(reading)
     if at > 0 and used + width <= @reading_width {
       lines[lines.size - 1].add(" {reading}")
@@ -88,8 +148,8 @@ fn Notes.lines(self, places: [Place], page_of: fn(Place) -> Int) -> List<Text> {
       used = Face.body.width(lines[lines.size - 1])
     }
 
-    separator = if at < places.size - 1 { " ·" } else { "" }
-    lines[lines.size - 1].add(" (p. {page_of(place)}){separator}")
+    separator = if at < citations.size - 1 { " ·" } else { "" }
+    lines[lines.size - 1].add(" (p. {citation.page_number}){separator}")
     used += @page_width
   }
 

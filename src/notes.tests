@@ -5,7 +5,7 @@ fn lines_for(references: [Str], width: Int) -> List<Text> {
   book = Book { name: "Mark", episodes: references.map(reference => Episode { reference }) }
   chart = page.lay_out([book], [List.filled_by(references.size, row => row)], 0, Map())
   places = chart.places_on(Strip { first: 0, end: references.size })
-  Notes.new(chart, width).lines(places, _ => 2)
+  Notes.new(chart, width).lines(places.map(place => Citation { place, page_number: 2 }))
 }
 
 test "a long note wraps between readings, which stay as they were typed" {

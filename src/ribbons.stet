@@ -12,6 +12,13 @@ pub spec fn tag_at(books: [Book], place: Place) -> Text? {
   if is_in(books, place) { books[place.book].episodes[place.index].tag } else { none }
 }
 
+// The teacher gave them the same tag, and `one` is in a book further left.
+pub spec fn are_parallel(books: [Book], one: Place, other: Place) -> Bool {
+  one.book < other.book
+    and tag_at(books, one) is not none
+    and tag_at(books, one) == tag_at(books, other)
+}
+
 spec fn lacks(book: Book, tag: Text?) -> Bool {
   every episode in book.episodes { episode.tag != tag }
 }

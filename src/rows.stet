@@ -1,6 +1,6 @@
 // Gives each episode a row, leaving gaps so that parallels in common order are level.
 import ./bands { Bands }
-import ./ribbons { Ribbon }
+import ./ribbons { Ribbon, are_parallel, is_called_for, tag_at }
 import ./runs { Match }
 import ./story { Book, Place }
 
@@ -36,6 +36,39 @@ pub fn curves(ribbons: [Ribbon], rows: [List<Int>]) -> List<Ribbon> {
   ribbons.filter(ribbon => {
     rows[ribbon.from.book][ribbon.from.index] != rows[ribbon.to.book][ribbon.to.index]
   })
+}
+
+spec fn row_at(rows: [List<Int>], place: Place) -> Int? {
+  if rows.get(place.book) is some(book) { book.get(place.index) } else { none }
+}
+
+spec fn has_no_curve(books: [Book], rows: [List<Int>], tag: Text?) -> Bool {
+  every ribbon: Ribbon {
+    if is_called_for(books, ribbon) and tag_at(books, ribbon.from) == tag {
+      row_at(rows, ribbon.from) == row_at(rows, ribbon.to)
+    }
+  }
+}
+
+// Ribbons link a tag's episodes from book to book, so if none is a curve, they're all in one row.
+pub proof fn level_throughout(books: [Book], rows: [List<Int>], one: Place, other: Place) {
+  spec tag = tag_at(books, one)
+
+  require are_parallel(books, one, other) and has_no_curve(books, rows, tag)
+
+  claim row_at(rows, one) == row_at(rows, other)
+
+  decreases other.book - one.book
+
+  between = books[one.book + 1..other.book]
+  if between.find_where(book => book.episodes.any(episode => episode.tag == tag)) is some(at) {
+    index = between[at].episodes.find_where(episode => episode.tag == tag) else 0
+    middle = Place { book: one.book + 1 + at, index }
+    level_throughout(books, rows, one, middle)
+    level_throughout(books, rows, middle, other)
+  } else {
+    prove is_called_for(books, Ribbon { from: one, to: other })
+  }
 }
 
 // Levels as many as it can of the ribbons into one book. `rows` covers the books to its left.
