@@ -43,6 +43,9 @@ fn stack(header_height: Int, chart_height: Int, notes_height: Int, has_numbers: 
 pub fn draw(whole: Handout, sheet: Sheet, most_rows: RowCount?) -> List<Leaf> {
   proved require whole.chart.is_sound()
 
+  // There's a page for each strip.
+  claim any Breaker.strips(_, _, _) returned found { result.size == found.size }
+
   // These leave out the lesson's own banner, so that it can't move a page break.
   width = header.draw(whole.title, "", [], [], max(whole.chart.width, narrowest)).width
   header_height = header.draw(whole.title, "Page", [], [], width).height + header.two_line_banner

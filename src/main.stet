@@ -50,6 +50,9 @@ fn run(options: Options) {
   }
 
   claim never uses files except [files.read, io.save_or_print]
+  claim never uses io.save_or_print except [save, save_pages]
+  claim before save(_, path) { options.paper is none and path == options.out?.path() }
+  claim before save_pages(_, named) { options.paper is not none and options.out == named }
 
   // What's drawn is the whole outline that was read, with the options that were given.
   claim before handout.draw(drawn) { last compose returned made and identical(made, drawn) }
@@ -94,6 +97,15 @@ fn save(svg: Str, out: Path?) {
 
 // Saves talk.svg's pages as talk-1.svg, talk-2.svg and so on, and prints their names.
 fn save_pages(pages: [Leaf], out: cli.File) {
+  claim before io.save_or_print(path, _) { is_safe_to_write(path) returned true }
+
+  // Only pages are written, and none until every one's name has passed the check.
+  claim before io.save_or_print(path, _) {
+    last stem_of(out) returned named
+      and (any at in 0..pages.size { path == page_path(named, at + 1) })
+      and every at in 0..pages.size { is_safe_for_page(page_path(named, at + 1)) returned true }
+  }
+
   stem = stem_of(out)
   for at in 0..pages.size {
     is_safe = is_safe_for_page(page_path(stem, at + 1)) catch e { fail Failure.write_failed("{e}") }

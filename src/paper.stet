@@ -35,6 +35,14 @@ pub fn Sheet.room(self, width: Size) -> Int {
 
 // A picture fills the width, unless it has to be shrunk to fit the height.
 fn Sheet.view(self, width: Size, height: Size) -> View {
+  // Pages that fit share one scale, and any that's shrunk keeps its margins.
+  claim if height <= @room(width) { result.width == @filled_width(width) }
+  claim if width >= 560 {
+    right = result.width - result.left - width
+    bottom = result.height - result.top - height
+    every edge in [result.left, result.top, right, bottom] { edge * @width() >= 110 * result.width }
+  }
+
   across = max(@filled_width(width), (height * @width()).ceil_div(@height() - 2 * margin))
   View {
     width: across,
