@@ -118,9 +118,17 @@ fn save_pages(pages: [Leaf], out: cli.File) {
 
   for at, leaf in pages {
     io.save_or_print(page_path(stem, at + 1), add => add(leaf.svg)) catch e {
+      print_names(stem, pages[..at])
       fail Failure.write_failed("{e}")
     }
+  }
 
+  // This comes last, since printing to a closed pipe ends the program.
+  print_names(stem, pages)
+}
+
+fn print_names(stem: system.Setting, pages: [Leaf]) {
+  for at, leaf in pages {
     Console.print(page_name(stem, at + 1) + if leaf.has_lesson { " (lesson)" } else { "" })
   }
 }

@@ -453,3 +453,13 @@ test "the legend only explains stubs on a page that has one" with scenarios {
     expect not run_command("-", input: doublet).stdout.contains(explanation)
   })
 }
+
+test "if the disk fills up, it names the pages that it saved" with scenarios {
+  with_tool(() => {
+    first = doublet_pages()[0]
+    scenarios.main_host().edit_disk(disk => { disk.free_bytes = first.size * 3 / 2 })
+    run = run_command("- --paper a4 --landscape --rows 1 --lesson yeast -o full", input: doublet)
+    expect run.exit_code == 3 and run.stdout == "full-1.svg\n"
+    expect read_file("full-1.svg") == first and read_file("full-2.svg") is none
+  })
+}

@@ -56,3 +56,8 @@ expect_exit 2 "$PROGRAM" two.txt --paper a4 --rows 1 -o folder
 for name in linked-1.svg folder-1.svg missing.svg; do [ ! -e "$name" ]; done
 expect_text lake.txt '[Mark]'
 cmp printed.svg saved.svg
+
+# Every page is saved, even if nobody is reading the names.
+{ echo '[Mark]'; seq -f '%g | An episode' 200; } > long.txt
+"$PROGRAM" long.txt --paper a4 --rows 1 -o unread | true
+[ -s unread-200.svg ]
