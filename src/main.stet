@@ -54,6 +54,10 @@ fn run(options: Options) {
   claim before save(_, path) { options.paper is none and path == options.out?.path() }
   claim before save_pages(_, named) { options.paper is not none and options.out == named }
 
+  // What's saved is what was drawn.
+  claim before save(svg, _) { last handout.draw returned drawn and drawn == svg }
+  claim before save_pages(pages, _) { last booklet.draw returned drawn and drawn == pages }
+
   // What's drawn is the whole outline that was read, with the options that were given.
   claim before handout.draw(drawn) { last compose returned made and identical(made, drawn) }
   claim before booklet.draw(drawn, _, _) { last compose returned made and identical(made, drawn) }
