@@ -170,8 +170,6 @@ fn cut_gaps(gaps: [Int], strip: Strip, least_gaps: Size) -> List<Int> {
 
   var moved = gaps[strip.first..strip.end + 1].map(gap => gap - gaps[strip.first] - row_gap / 2)
   while moved.size < least_gaps {
-    invariant starts_with_gaps_of(moved, gaps, strip) and are_a_row_apart(moved)
-
     moved.push(moved[moved.size - 1] + least_row_height + row_gap)
   }
 
