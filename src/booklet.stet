@@ -72,7 +72,7 @@ pub fn draw(whole: Handout, sheet: Sheet, most_rows: RowCount?) -> List<Leaf> {
 
 fn Booklet.draw_page(self, at: Size) -> Leaf {
   proved require @whole.chart.is_sound() and @whole.chart.is_split_into(@strips)
-  proved require @notes.chart == @whole.chart and at < @strips.size
+  proved require @notes.chart == @whole.chart and at < @strips.size and @width >= narrowest
   claim before handout.draw_chart(drawn, _, _) {
     is_cut_from(drawn.chart, @whole.chart, @strips[at])
   }

@@ -1,6 +1,7 @@
 // Fits a picture on a sheet of paper. Paper is measured in tenths of a millimeter.
 import markup
 import ./drawing { ink }
+import ./handout { narrowest }
 
 pub table Paper | short_side: Int | long_side: Int {
   letter        | 2159            | 2794
@@ -35,12 +36,17 @@ pub fn Sheet.room(self, width: Size) -> Int {
 
 // A picture fills the width, unless it has to be shrunk to fit the height.
 fn Sheet.view(self, width: Size, height: Size) -> View {
+  proved require width >= narrowest
+
   // Pages that fit share one scale, and any that's shrunk keeps its margins.
   claim if height <= @room(width) { result.width == @filled_width(width) }
-  claim if width >= 560 {
-    right = result.width - result.left - width
-    bottom = result.height - result.top - height
-    every edge in [result.left, result.top, right, bottom] { edge * @width() >= 110 * result.width }
+  claim every edge in [
+    result.left,
+    result.top,
+    result.width - result.left - width,
+    result.height - result.top - height,
+  ] {
+    edge * @width() >= 110 * result.width
   }
 
   across = max(@filled_width(width), (height * @width()).ceil_div(@height() - 2 * margin))
@@ -64,6 +70,8 @@ table page_rule(paper: Paper, is_landscape: Bool) -> Html {
 const fill_rule: Html = `<style>@media print { :root { width: 100%; height: 100% } }</style>`
 
 pub fn Sheet.draw(self, title: Str, width: Size, height: Size, picture: Html) -> Text {
+  proved require width >= narrowest
+
   view = @view(width, height)
   (across, down) = (F64(@width()) / 10.0, F64(@height()) / 10.0)
   svg: Html = """
