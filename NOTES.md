@@ -1,7 +1,9 @@
 # Notes
 
 ## Open questions
-None.
+- Should `--clear-old` remove a file at a leftover's name that isn't a handout? The ticket only
+  spares folders and links, but such a file may be my outline (rule 7), even one that was piped in.
+  So for now it stays, with a warning.
 
 ## Rules that must always hold
 1. Each book's episodes run down its column in the order that I typed them.
@@ -17,6 +19,9 @@ None.
    another tag's stub or ribbon.
 10. On pages, every episode has one card on exactly one page, in its book's order.
 11. Every parallel of a page's episodes is on that page, or named there with its right page number.
+12. Nothing is removed unless I gave `--clear-old` and every new page has been saved.
+13. No new page is removed, nor any file with a name other than a leftover's.
+14. A run reaches only the files that I name, and the numbered ones named after `--out`.
 
 ## Other rules
 - Parallels are sets with one tag. If A goes with B and B goes with C, then A goes with C.
@@ -84,9 +89,19 @@ None.
 - A long note wraps between readings, and only inside one that's too long for a line. It allows for
   page numbers with as many digits as the number of rows.
 - A tag that only one book uses has no parallels, so it gets no note, even if it's on two pages.
-- Pages are named after `--out`, less any `.svg` in either case. Pages that are left from a longer
-  handout aren't removed.
+- Pages are named after `--out`, less any `.svg` in either case.
 - No page is saved if any page's name would be refused as `--out`, or is a folder or a link, which
   would lead to another file. The exit code is then 2.
 - If a page can't be written, the exit code is 3. The earlier pages stay, and their names have been
   printed.
+
+### Clearing old pages
+- `--clear-old` needs `--paper`. It counts on from the last new page's number, until one has nothing
+  at its name. A link that leads nowhere is still something.
+- It only removes a plain file that `--out` could replace: one that's empty or starts with `<svg `.
+  Anything else stays, and the count goes on past it. That gets a warning, unless it's a folder or a
+  link, and the exit code is still 0.
+- If a leftover can't be looked at or removed, the exit code is 3, and the later ones stay. What was
+  saved and removed is still printed.
+- A run that stops partway through removing leaves a gap in the numbers, which the next `--clear-old`
+  doesn't look past.
