@@ -27,10 +27,12 @@ data Options {
   paper: Paper?,     // make pages of this size, and save them as FILE-1.svg, FILE-2.svg and so on
   landscape: Bool,   // turn the pages on their side
   rows: RowCount?,   // put at most N rows of cards on a page
+  clear_old: Bool,   // once the pages are saved, remove those left from a longer handout
 }
   where paper is none or out is not none, "--paper needs --out, to name the pages",
     paper is not none or not landscape, "--landscape needs --paper",
-    paper is not none or rows is none, "--rows needs --paper"
+    paper is not none or rows is none, "--rows needs --paper",
+    paper is not none or not clear_old, "--clear-old needs --paper"
 
 Options is cli.Cli {
   file as "OUTLINE",
@@ -41,7 +43,7 @@ Options is cli.Cli {
 }
 
 // The ways that a run can fail. Each one holds the message for the user.
-type Failure = bad_outline(Text) | unusable_file(Text) | write_failed(Text)
+type Failure = bad_outline(Text) | unusable_file(Text) | write_failed(Text) | clear_failed(Text)
 
 fn run(options: Options) {
   // Nothing is written until the handout is ready, and the output is known not to be an outline.
@@ -49,14 +51,14 @@ fn run(options: Options) {
     (handout.draw returned _ or booklet.draw returned _) and is_safe_to_write(path) returned true
   }
 
-  claim never uses files except [files.read, io.save_or_print]
+  claim never uses files except [files.read, io.save_or_print, io.remove, io.sync_parent]
   claim never uses io.save_or_print except [save, save_pages]
   claim before save(_, path) { options.paper is none and path == options.out?.path() }
-  claim before save_pages(_, named) { options.paper is not none and options.out == named }
+  claim before save_pages(_, named, _) { options.paper is not none and options.out == named }
 
   // What's saved is what was drawn.
   claim before save(svg, _) { last handout.draw returned drawn and drawn == svg }
-  claim before save_pages(pages, _) { last booklet.draw returned drawn and drawn == pages }
+  claim before save_pages(pages, _, _) { last booklet.draw returned drawn and drawn == pages }
 
   // What's drawn is the whole outline that was read, with the options that were given.
   claim before handout.draw(drawn) { last compose returned made and identical(made, drawn) }
@@ -76,15 +78,14 @@ fn run(options: Options) {
   }
 
   for (tag, book) in story.lone_tags(typed.books) {
-    warning = "only {book} has the tag \"{tag}\", so it joins nothing"
-    Log.line("ribbons: warning: {system.unquoted_line(warning)}")
+    warn("only {book} has the tag \"{tag}\", so it joins nothing")
   }
 
   made = compose(typed, options)
   if options.paper is some(size) {
     out = options.out else panic("--paper needs --out")
     sheet = Sheet { paper: size, is_landscape: options.landscape }
-    save_pages(booklet.draw(made, sheet, options.rows), out)
+    save_pages(booklet.draw(made, sheet, options.rows), out, options.clear_old)
   } else {
     save(handout.draw(made), options.out?.path())
   }
@@ -99,8 +100,9 @@ fn save(svg: Str, out: Path?) {
   io.save_or_print(out, add => add(svg)) catch e { fail Failure.write_failed("{e}") }
 }
 
-// Saves talk.svg's pages as talk-1.svg, talk-2.svg and so on, and prints their names.
-fn save_pages(pages: [Leaf], out: cli.File) {
+// Saves talk.svg's pages as talk-1.svg, talk-2.svg and so on, clears away any old ones if it's
+// asked to, and prints what it did.
+fn save_pages(pages: [Leaf], out: cli.File, clear_old: Bool) {
   claim before io.save_or_print(path, _) { is_safe_to_write(path) returned true }
 
   // Only pages are written, and none until every one's name has passed the check.
@@ -122,19 +124,51 @@ fn save_pages(pages: [Leaf], out: cli.File) {
 
   for at, leaf in pages {
     io.save_or_print(page_path(stem, at + 1), add => add(leaf.svg)) catch e {
-      print_names(stem, pages[..at])
+      print_names(stem, pages[..at], removed: [])
       fail Failure.write_failed("{e}")
     }
   }
 
+  var removed = List<Int>()
+  if clear_old {
+    remove_leftovers(stem, pages.size, edit removed) catch e {
+      print_names(stem, pages, removed)
+      fail Failure.clear_failed("{e}")
+    }
+  }
+
   // This comes last, since printing to a closed pipe ends the program.
-  print_names(stem, pages)
+  print_names(stem, pages, removed)
 }
 
-fn print_names(stem: system.Setting, pages: [Leaf]) {
+// Removes the old pages after `last_page`. Even if it fails, `removed` gets the numbers that went.
+fn remove_leftovers(stem: system.Setting, last_page: Int, edit removed: List<Int>) {
+  var number = last_page
+  loop {
+    number += 1
+    path = page_path(stem, number)
+    found = file_details.metadata(path, follow: false) else break
+    if found.kind is :link | :folder { continue }
+
+    // An outline may have a leftover's name, so this only removes what a page could replace.
+    if found.kind is :file and is_safe_to_write(path) {
+      io.remove(path, durable: false)
+      removed.push(number)
+    } else {
+      warn("{page_name(stem, number)} isn't a handout, so it wasn't removed")
+    }
+  }
+
+  // One sync of their folder keeps a power cut from bringing any of them back.
+  if not removed.is_empty() { io.sync_parent(page_path(stem, last_page + 1)) }
+}
+
+fn print_names(stem: system.Setting, pages: [Leaf], removed: [Int]) {
   for at, leaf in pages {
     Console.print(page_name(stem, at + 1) + if leaf.has_lesson { " (lesson)" } else { "" })
   }
+
+  for number in removed { Console.print("removed {page_name(stem, number)}") }
 }
 
 fn stem_of(out: cli.File) -> system.Setting {
@@ -285,6 +319,10 @@ fn is_safe_for_page(path: Path) -> Bool {
   is_safe_to_write(path)
 }
 
+fn warn(message: Str) {
+  Log.line("ribbons: warning: {system.unquoted_line(message)}")
+}
+
 // Prints the message on standard error, with any control characters escaped, and returns the code.
 fn report_error(exit_code: u8, message: Str) -> u8 {
   io.report(exit_code, "ribbons: {system.unquoted_line(message)}")
@@ -297,6 +335,7 @@ fn main() -> u8 {
       :bad_outline(message) => report_error(1, message)
       :unusable_file(message) => report_error(2, message)
       :write_failed(message) => report_error(3, "couldn't write the handout: {message}")
+      :clear_failed(message) => report_error(3, "couldn't clear away the old pages: {message}")
     }
   }
 

@@ -463,3 +463,130 @@ test "if the disk fills up, it names the pages that it saved" with scenarios {
     expect read_file("full-1.svg") == first and read_file("full-2.svg") is none
   })
 }
+
+const eleven_rows = """
+  lesson: storm
+  [Mark]
+  1:9-11 | The baptism | baptism
+  1:12-13 | The temptation | temptation
+  1:29-31 | Simon's mother-in-law | fever
+  1:40-45 | A leper cleansed | leper
+  2:1-12 | The paralytic | paralytic
+  4:1-9 | The sower | sower
+  4:35-41 | Calming the storm | storm
+  5:21-43 | Jairus's daughter | jairus
+  6:30-44 | The five thousand | loaves
+  8:27-30 | Peter's confession | confession
+  9:2-8 | The transfiguration | mountain
+  [Luke]
+  3:21-22 | The baptism | baptism
+  4:1-13 | The temptation | temptation
+  4:38-39 | Simon's mother-in-law | fever
+  5:12-16 | A leper cleansed | leper
+  5:17-26 | The paralytic | paralytic
+  8:4-8 | The sower | sower
+  8:22-25 | Calming the storm | storm
+  8:40-56 | Jairus's daughter | jairus
+  9:10-17 | The five thousand | loaves
+  9:18-21 | Peter's confession | confession
+  9:28-36 | The transfiguration | mountain
+  """
+
+const one_row = "[Mark]\n4:35-41 | The storm | storm\n[Luke]\n8:22-25 | The storm | storm\n"
+const old_page = "<svg xmlns=\"http://www.w3.org/2000/svg\"><text>Last week</text></svg>\n"
+
+fn write_old_pages(names: Str) {
+  for name in names.words() { scenarios.write_file(name, old_page) }
+}
+
+fn all_files() -> Map<Text, List<u8>> { scenarios.main_host().edit_disk(disk => copy disk.files) }
+fn file_names() -> Text { all_files().keys().sorted().join(" ") }
+
+// Saves one page, so the leftovers start at 2.
+fn clear_after_one(out: Str = "talk.svg") -> CommandResult {
+  run_command("- --paper a4 --clear-old -o {out}", input: one_row)
+}
+
+test "--clear-old removes the pages of a longer run, and nothing else" with scenarios {
+  others = "talk-13.svg talk-04.svg talk.svg talks-4.svg talk-4.svg.bak"
+  shorter = "long --paper letter --rows 4 -o talk.svg"
+  three_pages = "talk-1.svg\ntalk-2.svg (lesson)\ntalk-3.svg\n"
+  with_tool(() => {
+    scenarios.write_file("long", eleven_rows)
+    write_old_pages(others)
+    at_first = all_files()
+
+    var saved = List.filled_by(11, at => "talk-{at + 1}.svg\n")
+    saved[6] = "talk-7.svg (lesson)\n"
+    expect run_command("long --paper letter --rows 1 --clear-old -o talk.svg")
+      == CommandResult { stdout: saved.join("") }
+
+    var expected = all_files()
+    expect expected.size == at_first.size + 11
+    expect run_command(shorter) == CommandResult { stdout: three_pages }
+    for name in ["talk-1.svg", "talk-2.svg", "talk-3.svg"] {
+      svg = read_file(name) else panic("every page is saved")
+      expect svg.contains(" of 3</text>")
+      expected[name] = svg.into_bytes()
+    }
+
+    expect all_files() == expected
+
+    refused = run_command("{shorter} --clear-old --lesson flood")
+    expect refused.exit_code == 1 and refused.stdout == "" and refused.stderr.contains("flood")
+    expect all_files() == expected
+
+    var printed: Text = three_pages
+    for number in 4..=11 {
+      printed.add("removed talk-{number}.svg\n")
+      _ = expected.swap_remove("talk-{number}.svg")
+    }
+
+    expect run_command("{shorter} --clear-old") == CommandResult { stdout: printed }
+    expect all_files() == expected
+
+    expect run_command("long --paper a4 --rows 6 --clear-old --lesson sower -o talk")
+      == CommandResult { stdout: "talk-1.svg (lesson)\ntalk-2.svg\nremoved talk-3.svg\n" }
+    var rest = all_files()
+    expect rest.swap_remove("talk-1.svg") is some(svg) and svg.contains("Page 1 of 2")
+    expect rest.swap_remove("talk-2.svg") is some(svg) and svg.contains("Page 2 of 2")
+    expect rest == at_first
+  })
+}
+
+test "--clear-old works beside the new pages, and counts on past a folder" with scenarios {
+  with_tool(() => {
+    write_old_pages("talk-2.svg pages/talk-2.svg pages/talk-3.svg/kept.svg pages/talk-4.svg")
+    expect clear_after_one("pages/talk.svg") == CommandResult {
+      stdout: "pages/talk-1.svg\nremoved pages/talk-2.svg\nremoved pages/talk-4.svg\n",
+    }
+
+    expect file_names() == "lake pages/talk-1.svg pages/talk-3.svg/kept.svg talk-2.svg"
+  })
+}
+
+test "--clear-old changes nothing if a page is refused, or without --paper" with scenarios {
+  (options, reason) = each(("--paper a4", "talk-1.svg isn't"), ("", "--clear-old needs --paper"))
+  with_tool(() => {
+    write_old_pages("talk-1.svg/kept.svg talk-2.svg")
+    at_first = all_files()
+    run = run_command("- {options} --clear-old -o talk.svg", input: one_row)
+    expect run.exit_code == 2 and run.stdout == "" and run.stderr.contains(reason)
+    expect all_files() == at_first
+  })
+}
+
+test "--clear-old never removes an outline, and counts on past it" with scenarios {
+  source = each("talk-3.svg", "-", "lake")
+  with_tool(() => {
+    scenarios.write_file("talk-2.svg", "")
+    scenarios.write_file("talk-3.svg", one_row)
+    write_old_pages("talk-4.svg")
+    expect run_command("{source} --paper a4 --clear-old -o talk", input: one_row) == CommandResult {
+      stdout: "talk-1.svg\nremoved talk-2.svg\nremoved talk-4.svg\n",
+      stderr: "ribbons: warning: talk-3.svg isn't a handout, so it wasn't removed\n",
+    }
+
+    expect file_names() == "lake talk-1.svg talk-3.svg" and read_file("talk-3.svg") == one_row
+  })
+}
