@@ -590,3 +590,72 @@ test "--clear-old never removes an outline, and counts on past it" with scenario
     expect file_names() == "lake talk-1.svg talk-3.svg" and read_file("talk-3.svg") == one_row
   })
 }
+
+test "if the disk fills up before the last page, --clear-old removes nothing" with scenarios {
+  with_tool(() => {
+    first = doublet_pages()[0]
+    write_old_pages("full-4.svg")
+    scenarios.main_host().edit_disk(disk => { disk.free_bytes = first.size * 3 / 2 })
+    options = "--paper a4 --landscape --rows 1 --lesson yeast --clear-old"
+    run = run_command("- {options} -o full", input: doublet)
+    expect run.exit_code == 3 and run.stdout == "full-1.svg\n"
+    expect read_file("full-4.svg") == old_page
+  })
+}
+
+test "--clear-old stops at a file that it can't remove, and says what it did" with scenarios {
+  with_tool(() => {
+    write_old_pages("talk-2.svg talk-3.svg talk-4.svg")
+    scenarios.main_host().edit_disk(disk => { disk.denied = ["talk-3.svg"] })
+    expect clear_after_one() == CommandResult {
+      exit_code: 3,
+      stdout: "talk-1.svg\nremoved talk-2.svg\n",
+      stderr: "ribbons: couldn't clear away the old pages: \"./talk-3.svg\": access is denied\n",
+    }
+
+    expect file_names() == "lake talk-1.svg talk-3.svg talk-4.svg"
+  })
+}
+
+test "whichever file operation fails, --clear-old names just what it removed" with scenarios {
+  // What's printed and what's left, as the run gets further.
+  stages: List<(Text, Text)> = [
+    ("", "2 3"),
+    ("talk-1.svg\n", "2 3"),
+    ("talk-1.svg\nremoved talk-2.svg\n", "3"),
+    ("talk-1.svg\nremoved talk-2.svg\nremoved talk-3.svg\n", ""),
+  ]
+  with_tool(() => {
+    var stopped_at = List<(Text, Text)>()
+    for working_calls in 0..80 {
+      write_old_pages("talk-1.svg talk-2.svg talk-3.svg")
+      scenarios.main_host().edit_disk(disk => { disk.failing_calls = [working_calls] })
+      run = clear_after_one()
+      scenarios.main_host().edit_disk(disk => { disk.failing_calls = [] })
+
+      left = ["2", "3"].filter(number => read_file("talk-{number}.svg") == old_page).join(" ")
+      if run.stdout != "" {
+        expect read_file("talk-1.svg") is some(svg) and svg.contains("Mark")
+      }
+
+      if run.exit_code == 0 {
+        expect (run.stdout, left) == stages[3]
+      } else {
+        expect run.exit_code == 3
+        stopped_at.push_unique((run.stdout, left))
+      }
+    }
+
+    expect stopped_at == stages
+  })
+}
+
+test "a power cut doesn't bring back the pages that were removed" with scenarios {
+  with_tool(() => {
+    expect run_command("- --paper a4 --rows 1 -o talk", input: doublet).exit_code == 0
+    expect clear_after_one().stdout == "talk-1.svg\nremoved talk-2.svg\nremoved talk-3.svg\n"
+    seed = each(0..10)
+    scenarios.main_host().edit_disk(disk => disk.restart(seed))
+    expect file_names() == "lake talk-1.svg"
+  })
+}

@@ -61,3 +61,29 @@ cmp printed.svg saved.svg
 { echo '[Mark]'; seq -f '%g | An episode' 200; } > long.txt
 "$PROGRAM" long.txt --paper a4 --rows 1 -o unread | true
 [ -s unread-200.svg ]
+
+# Every leftover is removed then, too.
+"$PROGRAM" long.txt --paper a4 --rows 2 --clear-old -o unread | true
+[ "$(ls unread-*.svg | wc -l)" -eq 100 ]
+
+# --clear-old counts on past links, wherever they lead, and past an empty folder and a named pipe.
+mkdir old old/talk-7.svg
+cp saved.svg old/talk-9.svg
+ln -s ../saved.svg old/talk-2.svg
+ln -s missing.svg old/talk-3.svg
+ln -s talk-1.svg old/talk-4.svg
+ln -s talk-5.svg old/talk-5.svg
+ln -s talk-9.svg old/talk-6.svg
+mkfifo old/talk-8.svg
+expect_exit 0 "$PROGRAM" lake.txt --paper a4 --clear-old -o "$PWD/old/talk.SVG"
+printf '%s\n' "$PWD/old/talk-1.svg" "removed $PWD/old/talk-9.svg" | diff - out
+echo "ribbons: warning: $PWD/old/talk-8.svg isn't a handout, so it wasn't removed" | diff - err
+[ "$(ls -A old)" = "$(seq -f 'talk-%g.svg' 8)" ]
+expect_text old/talk-1.svg 'Page 1 of 1'
+cmp printed.svg saved.svg
+
+# The new page stays, even if a leftover was another name for the page that it replaced.
+ln pages/talk-1.svg pages/talk-2.svg
+expect_exit 0 "$PROGRAM" lake.txt --paper a4 --clear-old -o pages/talk
+[ "$(ls -A pages)" = talk-1.svg ]
+cmp old/talk-1.svg pages/talk-1.svg
