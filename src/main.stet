@@ -53,8 +53,11 @@ fn run(options: Options) {
 
   claim never uses files except [files.read, io.save_or_print, io.remove, io.sync_parent]
   claim never uses io.save_or_print except [save, save_pages]
+  claim never uses io.remove except [save_pages]
   claim before save(_, path) { options.paper is none and path == options.out?.path() }
-  claim before save_pages(_, named, _) { options.paper is not none and options.out == named }
+  claim before save_pages(_, named, clear_old) {
+    options.paper is not none and options.out == named and clear_old == options.clear_old
+  }
 
   // What's saved is what was drawn.
   claim before save(svg, _) { last handout.draw returned drawn and drawn == svg }
@@ -112,6 +115,31 @@ fn save_pages(pages: [Leaf], out: cli.File, clear_old: Bool) {
       and every at in 0..pages.size { is_safe_for_page(page_path(named, at + 1)) returned true }
   }
 
+  // Nothing is removed unless that was asked for, and every new page has been saved.
+  claim before io.remove(_, _) {
+    clear_old
+      and last stem_of(out) returned named
+      and every at in 0..pages.size { io.save_or_print(page_path(named, at + 1)) returned _ }
+  }
+
+  // What's removed has a later number than the pages, with no free name in between.
+  claim before io.remove(path, _) {
+    last stem_of(out) returned named and any number: Int {
+      number > pages.size
+        and path == page_path(named, number)
+        and every passed in pages.size + 1..=number {
+          file_details.metadata(page_path(named, passed), false) returned some(_)
+        }
+    }
+  }
+
+  // It's never a folder, a link or an outline.
+  claim before io.remove(path, _) {
+    last file_details.metadata(path, false) returned some(found)
+      and found.kind is :file
+      and last is_safe_to_write(path) returned true
+  }
+
   stem = stem_of(out)
   for at in 0..pages.size {
     is_safe = is_safe_for_page(page_path(stem, at + 1)) catch e { fail Failure.write_failed("{e}") }
@@ -145,6 +173,11 @@ fn save_pages(pages: [Leaf], out: cli.File, clear_old: Bool) {
 fn remove_leftovers(stem: system.Setting, last_page: Int, edit removed: List<Int>) {
   var number = last_page
   loop {
+    invariant number >= last_page
+    invariant every passed in last_page + 1..=number {
+      file_details.metadata(page_path(stem, passed), false) returned some(_)
+    }
+
     number += 1
     path = page_path(stem, number)
     found = file_details.metadata(path, follow: false) else break
