@@ -45,6 +45,47 @@ Options is cli.Cli {
 // The ways that a run can fail. Each one holds the message for the user.
 type Failure = bad_outline(Text) | unusable_file(Text) | write_failed(Text) | clear_failed(Text)
 
+// A run reaches only the files that the command line names, and the numbered ones named after
+// --out. No limit in package.stet can say that. So this lists every way that the program uses a
+// file, and each one that takes a path has a rule below. A new way needs a rule too.
+claim never uses files except [
+  io.reader_or_stdin,
+  io.Reader.read_all,
+  io.stat,
+  io.open,
+  io.File.read_exact,
+  file_details.metadata,
+  io.save_or_print,
+  io.remove,
+  io.sync_parent,
+]
+
+claim before io.reader_or_stdin(path) { is_outline(path) }
+claim before io.stat(path) { is_output(path) }
+claim before io.open(path) { is_output(path) }
+claim before file_details.metadata(path, _) { is_output(path) }
+claim before io.save_or_print(path, _) { is_output(path) }
+claim before io.remove(path, _) { is_output(path) }
+claim before io.sync_parent(path) { is_output(path) }
+
+// A path of none is standard input.
+spec fn is_outline(path: Path?) -> Bool {
+  any cli.read<Options> returned options { path == options.file.path() }
+}
+
+// It's --out itself, or with --paper a numbered name after it. A path of none is standard output.
+spec fn is_output(path: Path?) -> Bool {
+  any cli.read<Options> returned options {
+    if options.paper is none {
+      path == options.out?.path()
+    } else {
+      options.out is some(out)
+        and last stem_of(out) returned stem
+        and any number: Int { number >= 1 and path == page_path(stem, number) }
+    }
+  }
+}
+
 fn run(options: Options) {
   // Nothing is written until the handout is ready, and the output is known not to be an outline.
   claim before io.save_or_print(path, _) {
@@ -205,6 +246,9 @@ fn print_names(stem: system.Setting, pages: [Leaf], removed: [Int]) {
 }
 
 fn stem_of(out: cli.File) -> system.Setting {
+  // It's --out, less at most its extension.
+  claim result == out.setting() or out.setting().with_extension("") == result
+
   if not out.text().lower_ascii().ends_with(".svg") { return out.setting() }
   out.setting().with_extension("") else out.setting()
 }
