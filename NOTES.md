@@ -103,5 +103,5 @@
   link, and the exit code is still 0.
 - If a leftover can't be looked at or removed, the exit code is 3, and the later ones stay. What was
   saved and removed is still printed.
-- A run that stops partway through removing leaves a gap in the numbers, which the next `--clear-old`
-  doesn't look past.
+- A run that stops partway through removing leaves a gap in the numbers, which the next
+  `--clear-old` doesn't look past.
