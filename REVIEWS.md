@@ -53,3 +53,61 @@ In a scratch copy I made six slips at once, and `stet prove` still passed. They 
 a page, dropped the lesson's cards from its highlight on a page, drew one page in place of another,
 moved ribbons off their routes, gave cards the wrong titles, and allowed a link at a page's name.
 README.md now says that each of those jobs is only tested.
+
+## 2027-01-08, second review, at 012510a
+I found one bug that breaks a rule which must always hold, and one very small one. The code hasn't
+changed since the review above, so its bug and its questions still stand.
+
+### What I tried
+- Long curves between two columns, which I measured and looked at in Chromium, as one picture and on
+  a page.
+- 4,000 random outlines of up to six books, against my own search of every column order. I checked
+  ties, mirror images, the longest run of two books, level matches in every pair of books, and that
+  retyping the chosen order with `--keep-order` gives the same bytes.
+- 4,000 outlines whose books, up to twelve, all follow one story's order. None got a curve.
+- No-break and wide spaces, tabs, curly quotes, accented Greek, Vietnamese and emoji, measured in
+  Chromium on cards, banners and notes. Nothing overflowed.
+- Empty, repeated and huge option values, a full or closed standard output, a file's mode, a link
+  that leads nowhere, a name of 255 bytes, and `-o /dev/stdout` appended to the outline.
+- 2,345 pages of one row, a lesson of 100 parts, 300 books, and a title of 200,000 words. Each took
+  under 1 s.
+
+### Bug: curves with different tags merge between the columns
+Two books have the same 40 episodes in order. A tells a and b before them, and B after them.
+
+    { echo '[A]'; for t in a b $(seq 40); do echo "$t | Story $t | $t"; done
+      echo '[B]'; for t in $(seq 40) a b; do echo "$t | Story $t | $t"; done; } > tmp/moved.txt
+    tmp/main tmp/moved.txt --lesson a --lesson b -o tmp/both.svg
+    tmp/main tmp/moved.txt --lesson a -o tmp/one.svg
+
+- **Right:** two separate curves. Rule 9 in NOTES.md says, "Ribbons with different tags never
+  merge". The ticket "Keep every curve apart" called it a fault when "the two gold curves become one
+  ribbon" and then fork, though its example was at a book's edge.
+- **Seen:** in both.svg the two gold curves become one ribbon, which forks at the bottom, so a looks
+  parallel to b. Each is 14 px thick. Their middles come within 1.4 px, and they overlap for 98% of
+  their length. In one.svg, b's red curve runs into the gold one and is hidden for most of the way,
+  so b seems to join the lesson. They merge with no lesson too. The cards' numbers are right.
+- **It doesn't take 40.** With 8 episodes in between, the gold curves overlap for 79% of their
+  length. With 20 it's 94%, and only a sliver of the one behind shows. I saw the same on an A4 page
+  with 15. It also happens in a short outline of Matthew and Luke, to the Lord's Prayer (6:9-13 and
+  11:1-4) and "Ask, seek, knock" (7:7-11 and 11:9-13).
+
+### Bug: an invisible title takes the lesson's name off the banner
+This is very minor. A's title here is one zero-width space.
+
+    printf '[A]\n1 | \342\200\213 | a\n[B]\n1 | Storm | a\n' | tmp/main - --lesson a
+
+- **Right:** "This week’s lesson: Storm", as when A's title is blank. NOTES.md says that invisible
+  characters "never change what a line means".
+- **Seen:** "This week’s lesson:", with nothing to read after it.
+
+### For the owner to decide
+1. **May the columns move apart to keep curves from merging?** NOTES.md has both rule 9 and "Columns
+   are always the same distance apart". The 120 px between them has room for 13 thin curves side by
+   side, so both can't hold for a larger crowd. If the numbers are enough there, rule 9 should say so.
+2. **Should a tag that's only a placeholder get a warning?** I marked two unrelated episodes as having
+   no parallel by typing `-` as their tag, and they were joined with no warning. So were two with
+   `# unique` there, meant as a comment.
+3. **Should it exit with 3 if the pages' names can't be printed?** With `--paper a4 --clear-old` and
+   `> /dev/full`, it saves and removes the right files, says that it couldn't write its output, and
+   exits with 101, which README.md doesn't list. Printing a handout there exits with 3.
