@@ -19,3 +19,16 @@ test "a name that finds nothing is refused" {
   name: Text = each("z", "", "0:0", "ab. 1:0", "An episode")
   expect highlighted(["a", name]) fails Unknown { .. }
 }
+
+// What a teacher sees of the lesson's titles, if each book has one episode, with the tag a.
+fn topics(titles: [Text], names: [Text]) -> List<Text> {
+  books = List.filled_by(titles.size, at => {
+    Book { name: "{at}", episodes: [story.Episode { reference: "1", title: titles[at], tag: "a" }] }
+  })
+
+  find(books, names).titles.map(title => story.visible(title))
+}
+
+test "a title that's only a zero-width space doesn't hide the lesson's name" {
+  expect topics(["\u{200b}", "Storm"], ["a"]) == ["Storm"]
+}
