@@ -32,3 +32,16 @@ fn topics(titles: [Text], names: [Text]) -> List<Text> {
 test "a title that's only a zero-width space doesn't hide the lesson's name" {
   expect topics(["\u{200b}", "Storm"], ["a"]) == ["Storm"]
 }
+
+test "titles that look the same give the same banner" {
+  plain = [each("", "Storm"), each("", "Storm", "The lake"), each("", "Storm")]
+  unseen = each("\u{200b}", "\u{200e}", "\u{ad}", "\u{feff}", "\u{2060} \u{200b}")
+  var typed: List<Text> = plain.map(title => "{title}")
+  at = each(0..3)
+  typed[at] = each(typed[at] + unseen, unseen + typed[at])
+
+  // The first name stands for all three episodes, and each of the others for one.
+  names: List<Text> = each(["a"], ["0 1"], ["0 1", "1 1", "2 1"], ["2 1", "a"])
+  expect topics(typed, names) == topics(plain.map(title => "{title}"), names)
+  expect not topics(typed, names).has("")
+}
