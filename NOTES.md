@@ -56,7 +56,8 @@
   cut short, so its column grows to fit. The lesson's banner may wrap it at a space.
 - An episode's title may be blank, but its first `|` is required.
 - Invisible characters, such as a zero-width space, never change what a line means. A tag that has
-  nothing else is blank. They're kept in the text that's drawn.
+  nothing else is blank, and the lesson's banner passes over such a title. They're kept in the text
+  that's drawn.
 - After the first book's name, any line with a `|` that isn't a comment is an episode, even if it
   starts with `title:` or `lesson:`.
 - A line that starts with `#` is also a comment if it has no `|`. `#12 | The flood` is an episode.

@@ -55,8 +55,11 @@ pub fn find(books: [Book], names: [Text]) -> Lesson {
     if found.is_empty() { fail Unknown { name } }
     prove answers_to(books, found[0], story.key(name))
 
-    title = found.map(place => story.episode(books, place).title).first_where(it => it.size > 0)
-    if title is some(text) { titles.push_unique(text) }
+    told_as = found.map(place => story.episode(books, place).title)
+    if told_as.first_where(it => not story.looks_blank(it)) is some(title) {
+      if not titles.any(it => story.visible(it) == story.visible(title)) { titles.push(title) }
+    }
+
     named.append(found)
   }
 

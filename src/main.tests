@@ -67,6 +67,13 @@ test "highlights the outline's lesson, or else the one on the command line" with
   })
 }
 
+test "the banner takes the first title that can be seen" with scenarios {
+  with_tool(() => {
+    run = run_command("- --lesson a", input: "[A]\n1 | \u{200b} | a\n[B]\n1 | Storm | a\n")
+    expect run.stdout.contains(">This week’s lesson: Storm<")
+  })
+}
+
 test "the legend only mentions a lesson if there is one" with scenarios {
   with_tool(() => {
     plain = run_command("lake").stdout

@@ -1,6 +1,6 @@
 // Reads the outline that a teacher types. README.md describes its format.
 import unicode
-import ./story { Book, Episode }
+import ./story { Book, Episode, looks_blank }
 
 pub data Outline { title: Text? = none, lesson: List<Text> = [], books: List<Book> = [] }
 
@@ -81,8 +81,6 @@ fn Reader.add_episode(edit self, line: Str) {
   if fields.get(2) is some(tag) and not looks_blank(tag) { episode.tag = story.key(tag) }
   @outline.books[@outline.books.size - 1].episodes.push(episode)
 }
-
-fn looks_blank(text: Str) -> Bool { story.visible(text).is_empty() }
 
 // "#12 | The flood" is an episode, so that a reference can begin with a number sign.
 fn is_comment(line: Str) -> Bool {

@@ -41,6 +41,8 @@ pub fn visible(text: Str) -> Text {
   unicode.trim(kept)
 }
 
+pub fn looks_blank(text: Str) -> Bool { visible(text).is_empty() }
+
 // Returns the form in which typed names are compared, which ignores case and extra spaces.
 pub fn key(name: Str) -> Text { unicode.name_key(unicode.words(visible(name)).join(" ")) }
 
