@@ -116,3 +116,8 @@ expect parse("[A]\n1 | a\n[B]\n") fails Mistake { line: 3, problem: :empty_book 
 expect parse("1 | a") fails Mistake { line: 1, problem: :no_book_yet }
 expect parse("[A]\n | a") fails Mistake { line: 2, problem: :blank_reference }
 expect parse("[A]\n1 | a | b | c") fails Mistake { line: 2, problem: :too_many_fields }
+
+test "a book's name with a bar isn't taken for an episode" {
+  text = "[Matthew]\n8:23-27 | Storm\n[Mark | Mk]\n4:35-41 | Storm"
+  expect parse(text) fails Mistake { line: 3, .. }
+}
