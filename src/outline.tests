@@ -121,3 +121,36 @@ test "a book's name with a bar isn't taken for an episode" {
   text = "[Matthew]\n8:23-27 | Storm\n[Mark | Mk]\n4:35-41 | Storm"
   expect parse(text) fails Mistake { line: 3, .. }
 }
+
+type Sign = opening | closing | bar | letter | space | unseen
+
+table typed_as(sign: Sign) -> Str {
+  :opening => "["
+  :closing => "]"
+  :bar     => "|"
+  :letter  => "a"
+  :space   => " "
+  :unseen  => "\u{200b}"
+}
+
+test "whatever is in one pair of brackets starts a book or is refused" (signs: List<Sign>) {
+  name = signs.filter(sign => sign is not :closing).map(sign => typed_as(sign)).join("")
+  around = each("", " ", "\u{feff}")
+  outline = parse("[First]\n1 | One\n{around}[{name}]{around}\n2 | Two") catch mistake {
+    expect mistake.line == 3 and (name.has('|') or looks_blank(name))
+    return
+  }
+
+  expect outline.books.map(book => book.episodes.size) == [1, 1]
+}
+
+test "a line is an episode if its brackets close before its first bar, or don't end it" {
+  (reference, title) = each(
+    ("[16:9-20]", "The longer ending [disputed]"),
+    ("[Mark]", "Mk]"),
+    ("[]", "]"),
+    ("[16:9", "20] The ending"),
+    ("16 [9", "20]"),
+  )
+  expect episodes("{reference} | {title}") == [Episode { reference, title }]
+}
