@@ -58,8 +58,10 @@
 - Invisible characters, such as a zero-width space, never change what a line means. A tag that has
   nothing else is blank, and the lesson's banner passes over such a title. They're kept in the text
   that's drawn.
-- After the first book's name, any line with a `|` that isn't a comment is an episode, even if it
-  starts with `title:` or `lesson:`.
+- A line that starts with `[`, ends with `]` and has a `|` before its first `]` is refused, as a
+  book's name with a `|`.
+- After the first book's name, any other line with a `|` that isn't a comment is an episode, even if
+  it starts with `title:` or `lesson:`.
 - A line that starts with `#` is also a comment if it has no `|`. `#12 | The flood` is an episode.
 - An outline is refused if it has no books, an empty book, two books with one name or two titles,
   or if there's a control character or a soft line break (U+2028 or U+2029) inside a line. A tab is

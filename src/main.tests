@@ -202,6 +202,23 @@ test "says what's wrong, and prints nothing else" with scenarios {
   })
 }
 
+test "a book's name with a bar is refused, and nothing is saved" with scenarios {
+  input = "[Matthew]\n8:23-27 | Storm | storm\n[Mark | Mk]\n4:35-41 | Storm | storm\n"
+  with_tool(() => {
+    expect run_command("- -o out.svg", input: input)
+      == CommandResult { exit_code: 1, stderr: "ribbons: line 3: a book's name can't have a |\n" }
+    expect read_file("out.svg") is none
+  })
+}
+
+test "a reference in brackets can be the lesson" with scenarios {
+  input = "[Mark]\n16:1-8 | The empty tomb\n[16:9-20] | The longer ending [disputed]\n"
+  with_tool(() => {
+    svg = pages_of("--paper a4 --lesson 'Mark [16:9-20]'", input, "out-1.svg (lesson)\n")[0]
+    expect svg.cut_text("episode unique_lesson").1 is some(card) and first_text(card) == "[16:9-20]"
+  })
+}
+
 test "saves what it would print, over last week's handout" with scenarios {
   with_tool(() => {
     expect run_command("lake --lesson sower -o week.svg") == CommandResult {}

@@ -11,6 +11,7 @@ pub table Problem   | message: Str {
   unknown_line      | "expected [Book], or an episode as in: 4:35-41 | Calming the storm | storm"
   second_title      | "the handout already has a title"
   blank_name        | "a book needs a name between its brackets"
+  bar_in_name       | "a book's name can't have a |"
   repeated_book     | "there's already a book with this name"
   empty_book        | "this book has no episodes"
   no_book_yet       | "name the book, as in [Mark], before its episodes"
@@ -42,7 +43,10 @@ fn Reader.read_line(edit self, bytes: [u8]) {
   if line.chars.any(c => is_soft_line_break(c)) { fail @mistake(:soft_line_break) }
   if looks_blank(line) or is_comment(story.visible(line)) { return }
 
-  // Inside a book, a bar always marks an episode, whatever its reference looks like.
+  // "[Mark | Mk]" is meant as a book, but "[16:9-20] | The ending [disputed]" is an episode.
+  if bracketed(line) is some(inside) and inside.cut(']').0.has('|') { fail @mistake(:bar_in_name) }
+
+  // Inside a book, any other bar marks an episode, whatever its reference looks like.
   if line.has('|') and not @outline.books.is_empty() {
     @add_episode(line)
   } else if setting(line, "title") is some(title) {

@@ -110,6 +110,8 @@ expect parse("[A]\n1\u{1} | a") fails Mistake { line: 2, problem: :control_chara
 expect parse("[A]\n1:1 No bar") fails Mistake { line: 2, problem: :unknown_line }
 expect parse("title: a\ntitle: b") fails Mistake { line: 2, problem: :second_title }
 expect parse("[ ]") fails Mistake { line: 1, problem: :blank_name }
+expect parse("[A | B]\n1 | a") fails Mistake { line: 1, problem: :bar_in_name }
+expect parse("[A]\n1 | a\n[2 | b] | c]") fails Mistake { line: 3, problem: :bar_in_name }
 expect parse("[A]\n1 | a\n[a]") fails Mistake { line: 3, problem: :repeated_book }
 expect parse("[A]\n\n[B]\n1 | a") fails Mistake { line: 1, problem: :empty_book }
 expect parse("[A]\n1 | a\n[B]\n") fails Mistake { line: 3, problem: :empty_book }
