@@ -517,7 +517,21 @@ const eleven_rows = """
   """
 
 const one_row = "[Mark]\n4:35-41 | The storm | storm\n[Luke]\n8:22-25 | The storm | storm\n"
-const old_page = "<svg xmlns=\"http://www.w3.org/2000/svg\"><text>Last week</text></svg>\n"
+
+// This starts as the pages that teachers have already saved do.
+const old_page = """
+  <svg xmlns="http://www.w3.org/2000/svg" width="210mm" height="297mm" viewBox="0 0 633 895" font-family="Arial, Helvetica, 'Liberation Sans', sans-serif" fill="#22282f">
+  <title>Last week</title>
+  </svg>
+
+  """
+
+const own_drawing = """
+  <svg xmlns="http://www.w3.org/2000/svg" width="210mm" height="297mm" viewBox="0 0 210 297">
+  <title>Map of Galilee</title>
+  </svg>
+
+  """
 
 fn write_old_pages(names: Str) {
   for name in names.words() { scenarios.write_file(name, old_page) }
@@ -612,6 +626,38 @@ test "--clear-old never removes an outline, and counts on past it" with scenario
     }
 
     expect file_names() == "lake talk-1.svg talk-3.svg" and read_file("talk-3.svg") == one_row
+  })
+}
+
+test "pages never replace a whole handout or a drawing, and each one is named" with scenarios {
+  with_tool(() => {
+    write_old_pages("week-1.svg week-4.svg")
+    expect run_command("lake -o week-2.svg").exit_code == 0
+    scenarios.write_file("week-3.svg", own_drawing)
+    at_first = all_files()
+    run = run_command("- --paper a4 --rows 1 --clear-old -o week.svg", input: doublet)
+    expect run.exit_code == 2 and run.stdout == "" and all_files() == at_first
+    expect [1, 2, 3, 4].filter(number => run.stderr.contains("week-{number}.svg")) == [2, 3]
+  })
+}
+
+test "--clear-old keeps a whole handout, a drawing and an edited page" with scenarios {
+  with_tool(() => {
+    write_old_pages("talk-1.svg talk-2.svg talk-7.svg")
+    expect run_command("lake -o talk-3.svg").exit_code == 0
+    scenarios.write_file("talk-4.svg", own_drawing)
+    scenarios.write_file("talk-5.svg", "<?xml version=\"1.0\"?>\n{old_page}")
+    scenarios.write_file("talk-6.svg", "")
+    kept = ["talk-3.svg", "talk-4.svg", "talk-5.svg"]
+    at_first = kept.map(name => read_file(name))
+
+    run = clear_after_one()
+    expect run.exit_code == 0
+    expect run.stdout == "talk-1.svg\nremoved talk-2.svg\nremoved talk-6.svg\nremoved talk-7.svg\n"
+    expect run.stderr
+      == kept.map(name => "ribbons: warning: {name} isn't a page, so it wasn't removed\n").join("")
+    expect kept.map(name => read_file(name)) == at_first
+    expect file_names() == "lake talk-1.svg {kept.join(" ")}"
   })
 }
 

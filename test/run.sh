@@ -57,6 +57,16 @@ for name in linked-1.svg folder-1.svg missing.svg; do [ ! -e "$name" ]; done
 expect_text lake.txt '[Mark]'
 cmp printed.svg saved.svg
 
+# So does a named pipe or a socket.
+mkfifo pipe-2.svg
+python3 -c 'import socket; socket.socket(socket.AF_UNIX).bind("socket-2.svg")'
+for stem in pipe socket; do
+  cp pages/talk-1.svg "$stem-1.svg"
+  expect_exit 2 "$PROGRAM" two.txt --paper a4 --rows 1 -o "$stem"
+  expect_text err "$stem-2.svg"
+  cmp pages/talk-1.svg "$stem-1.svg"
+done
+
 # Every page is saved, even if nobody is reading the names.
 { echo '[Mark]'; seq -f '%g | An episode' 200; } > long.txt
 "$PROGRAM" long.txt --paper a4 --rows 1 -o unread | true
@@ -68,7 +78,7 @@ cmp printed.svg saved.svg
 
 # --clear-old counts on past links, wherever they lead, and past an empty folder and a named pipe.
 mkdir old old/talk-7.svg
-cp saved.svg old/talk-9.svg
+cp pages/talk-1.svg old/talk-9.svg
 ln -s ../saved.svg old/talk-2.svg
 ln -s missing.svg old/talk-3.svg
 ln -s talk-1.svg old/talk-4.svg
