@@ -156,6 +156,12 @@ fn save_pages(pages: [Leaf], out: cli.File, clear_old: Bool) {
       and every at in 0..pages.size { is_safe_for_page(page_path(named, at + 1)) returned true }
   }
 
+  // A page is only saved where there was nothing, or a plain file.
+  claim before io.save_or_print(path, _) {
+    file_details.metadata(path, false) returned none
+      or (last file_details.metadata(path, false) returned some(found) and found.kind is :file)
+  }
+
   // Nothing is removed unless that was asked for, and every new page has been saved.
   claim before io.remove(_, _) {
     clear_old

@@ -661,6 +661,43 @@ test "--clear-old keeps a whole handout, a drawing and an edited page" with scen
   })
 }
 
+// Puts the file at a new page's name, and then at a leftover's.
+fn expect_spared(contents: [u8]) {
+  scenarios.write_file("new-1.svg", contents)
+  expect clear_after_one("new").exit_code == 2
+  expect scenarios.read_file_bytes("new-1.svg") == contents
+
+  scenarios.write_file("old-2.svg", contents)
+  run = clear_after_one("old")
+  expect run.exit_code == 0 and run.stdout == "old-1.svg\n" and run.stderr.contains("old-2.svg")
+  expect scenarios.read_file_bytes("old-2.svg") == contents
+}
+
+test "pages spare any file that only starts a little like one" (rest: List<u8>) with scenarios {
+  start = each("<", "<svg ", own_drawing, old_page.cut_text("viewBox").0, "\u{feff}{old_page}")
+  with_tool(() => expect_spared(concat([start, rest])))
+}
+
+test "pages spare a file that differs anywhere in a page's first tag" with scenarios {
+  with_tool(() => {
+    for at in 1..old_page.cut('>').0.size {
+      expect_spared(old_page[..at])
+      expect_spared("{old_page[..at]}9{old_page[at..]}")
+    }
+  })
+}
+
+test "a page of any paper and shape is replaced, or cleared away" with scenarios {
+  sheet = each("a4", "a4 --landscape", "letter", "letter --landscape")
+  wide = "W".repeat(20_000)
+  input = each(doublet, galilee, "title: {wide}\n{doublet}", "[A]\n1 | {wide}\n2 | Two")
+  with_tool(() => {
+    expect run_command("- --paper {sheet} --rows 1 -o talk", input: input).exit_code == 0
+    run = clear_after_one()
+    expect run.exit_code == 0 and run.stderr == "" and file_names() == "lake talk-1.svg"
+  })
+}
+
 test "if the disk fills up before the last page, --clear-old removes nothing" with scenarios {
   with_tool(() => {
     first = doublet_pages()[0]
