@@ -1,9 +1,7 @@
 # Notes
 
 ## Open questions
-- Should `--clear-old` remove a file at a leftover's name that isn't a handout? The ticket only
-  spares folders and links, but such a file may be my outline (rule 7), even one that was piped in.
-  So for now it stays, with a warning.
+None.
 
 ## Rules that must always hold
 1. Each book's episodes run down its column in the order that I typed them.
@@ -22,6 +20,7 @@
 12. Nothing is removed unless I gave `--clear-old` and every new page has been saved.
 13. No new page is removed, nor any file with a name other than a leftover's.
 14. A run reaches only the files that I name, and the numbered ones named after `--out`.
+15. Making pages never replaces or removes anything but a page or an empty file.
 
 ## Other rules
 - Parallels are sets with one tag. If A goes with B and B goes with C, then A goes with C.
@@ -67,8 +66,8 @@
   or if there's a control character or a soft line break (U+2028 or U+2029) inside a line. A tab is
   allowed, and so is one book by itself.
 - With no `title:` line, the handout is called "Parallel stories".
-- `--out` replaces a file whole or not at all, and only if it's empty or starts with `<svg `, as a
-  handout does. Any other file is refused, and left as it was.
+- `--out` replaces a file whole or not at all. Without `--paper`, it only replaces one that's empty
+  or starts with `<svg `, as a handout does. Any other file is refused, and left as it was.
 
 ### Pages
 - A page prints on one sheet, with margins of at least 10 mm. It has the title, "Page 2 of 5", any
@@ -93,17 +92,16 @@
   page numbers with as many digits as the number of rows.
 - A tag that only one book uses has no parallels, so it gets no note, even if it's on two pages.
 - Pages are named after `--out`, less any `.svg` in either case.
-- No page is saved if any page's name would be refused as `--out`, or is a folder or a link, which
-  would lead to another file. The exit code is then 2.
+- No page is saved if any page's name is taken by something other than a page or an empty plain
+  file, even a link to one. The error names each of them, and the exit code is 2.
 - If a page can't be written, the exit code is 3. The earlier pages stay, and their names have been
   printed.
 
 ### Clearing old pages
 - `--clear-old` needs `--paper`. It counts on from the last new page's number, until one has nothing
   at its name. A link that leads nowhere is still something.
-- It only removes a plain file that `--out` could replace: one that's empty or starts with `<svg `.
-  Anything else stays, and the count goes on past it. That gets a warning, unless it's a folder or a
-  link, and the exit code is still 0.
+- It only removes a page or an empty plain file. Anything else stays, and the count goes on past it.
+  That gets a warning, unless it's a folder or a link, and the exit code is still 0.
 - If a leftover can't be looked at or removed, the exit code is 3, and the later ones stay. What was
   saved and removed is still printed.
 - A run that stops partway through removing leaves a gap in the numbers, which the next

@@ -3,6 +3,7 @@ import cli
 import file_details
 import io
 import system
+import unix
 import ./booklet { Leaf }
 import ./breaks { RowCount }
 import ./columns
@@ -86,10 +87,17 @@ spec fn is_output(path: Path?) -> Bool {
   }
 }
 
+spec fn was_free_or_plain(path: Path) -> Bool {
+  any file_details.metadata(seen, follow) returned found {
+    seen == path and not follow and (found?.kind else :file) is :file
+  }
+}
+
 fn run(options: Options) {
   // Nothing is written until the handout is ready, and the output is known not to be an outline.
   claim before io.save_or_print(path, _) {
-    (handout.draw returned _ or booklet.draw returned _) and is_safe_to_write(path) returned true
+    (handout.draw returned _ and is_safe_to_write(path) returned true)
+      or (booklet.draw returned _ and path is some(named) and is_safe_for_page(named) returned true)
   }
 
   claim never uses files except [files.read, io.save_or_print, io.remove, io.sync_parent]
@@ -147,7 +155,9 @@ fn save(svg: Str, out: Path?) {
 // Saves talk.svg's pages as talk-1.svg, talk-2.svg and so on, clears away any old ones if it's
 // asked to, and prints what it did.
 fn save_pages(pages: [Leaf], out: cli.File, clear_old: Bool) {
-  claim before io.save_or_print(path, _) { is_safe_to_write(path) returned true }
+  claim before io.save_or_print(path, _) {
+    path is some(named) and is_safe_for_page(named) returned true
+  }
 
   // Only pages are written, and none until every one's name has passed the check.
   claim before io.save_or_print(path, _) {
@@ -157,10 +167,7 @@ fn save_pages(pages: [Leaf], out: cli.File, clear_old: Bool) {
   }
 
   // A page is only saved where there was nothing, or a plain file.
-  claim before io.save_or_print(path, _) {
-    file_details.metadata(path, false) returned none
-      or (last file_details.metadata(path, false) returned some(found) and found.kind is :file)
-  }
+  claim before io.save_or_print(path, _) { path is some(named) and was_free_or_plain(named) }
 
   // Nothing is removed unless that was asked for, and every new page has been saved.
   claim before io.remove(_, _) {
@@ -180,21 +187,27 @@ fn save_pages(pages: [Leaf], out: cli.File, clear_old: Bool) {
     }
   }
 
-  // It's never a folder, a link or an outline.
+  // It has just been seen to be a plain file, and one that a page could replace.
   claim before io.remove(path, _) {
     last file_details.metadata(path, false) returned some(found)
       and found.kind is :file
-      and last is_safe_to_write(path) returned true
+      and last is_page_or_empty(path, found) returned true
   }
 
   stem = stem_of(out)
+  var refused = List<Text>()
   for at in 0..pages.size {
-    is_safe = is_safe_for_page(page_path(stem, at + 1)) catch e { fail Failure.write_failed("{e}") }
-    if not is_safe {
-      fail Failure.unusable_file(
-        "{page_name(stem, at + 1)} isn't a handout, so choose another --out"
-      )
+    invariant if refused.is_empty() {
+      every done in 0..at { was_free_or_plain(page_path(stem, done + 1)) }
     }
+
+    is_safe = is_safe_for_page(page_path(stem, at + 1)) catch e { fail Failure.write_failed("{e}") }
+    if not is_safe { refused.push(page_name(stem, at + 1)) }
+  }
+
+  if not refused.is_empty() {
+    problem = if refused.size == 1 { "isn't a page" } else { "aren't pages" }
+    fail Failure.unusable_file("{refused.join(", ")} {problem}, so choose another --out")
   }
 
   for at, leaf in pages {
@@ -230,12 +243,11 @@ fn remove_leftovers(stem: system.Setting, last_page: Int, edit removed: List<Int
     found = file_details.metadata(path, follow: false) else break
     if found.kind is :link | :folder { continue }
 
-    // An outline may have a leftover's name, so this only removes what a page could replace.
-    if found.kind is :file and is_safe_to_write(path) {
+    if is_page_or_empty(path, found) {
       io.remove(path, durable: false)
       removed.push(number)
     } else {
-      warn("{page_name(stem, number)} isn't a handout, so it wasn't removed")
+      warn("{page_name(stem, number)} isn't a page, so it wasn't removed")
     }
   }
 
@@ -395,11 +407,23 @@ fn is_safe_to_write(out: Path?) -> Bool {
   io.open(path).read_exact(0, opening.size) is some(start) and start == opening.bytes
 }
 
-// A link would lead to a file that the teacher didn't name, and a folder would stop the pages
-// partway.
+// The teacher didn't name this file, so it may be anything of theirs.
 fn is_safe_for_page(path: Path) -> Bool {
-  if file_details.metadata(path, follow: false)?.kind is some(:link | :folder) { return false }
-  is_safe_to_write(path)
+  found = file_details.metadata(path, follow: false) else return true
+  is_page_or_empty(path, found)
+}
+
+// `found` describes the name itself, so a link never counts, wherever it leads.
+fn is_page_or_empty(path: Path, found: unix.Metadata) -> Bool {
+  claim if succeeds and result {
+    found.kind is :file and (found.size == 0 or paper.starts_as_page returned true)
+  }
+
+  if found.kind is not :file { return false }
+  if found.size == 0 { return true }
+
+  size = min(found.size, paper.longest_opening)
+  io.open(path).read_exact(0, size) is some(start) and paper.starts_as_page(start)
 }
 
 fn warn(message: Str) {

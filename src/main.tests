@@ -328,7 +328,7 @@ test "a page is never saved over the outline, but may be named after it" with sc
     scenarios.write_file("talk-1.svg", lake)
     expect run_command("talk-1.svg --paper a4 -o talk") == CommandResult {
       exit_code: 2,
-      stderr: "ribbons: talk-1.svg isn't a handout, so choose another --out\n",
+      stderr: "ribbons: talk-1.svg isn't a page, so choose another --out\n",
     }
 
     expect run_command("lake --paper a4 -o lake").stdout == "lake-1.svg\n"
@@ -622,7 +622,7 @@ test "--clear-old never removes an outline, and counts on past it" with scenario
     write_old_pages("talk-4.svg")
     expect run_command("{source} --paper a4 --clear-old -o talk", input: one_row) == CommandResult {
       stdout: "talk-1.svg\nremoved talk-2.svg\nremoved talk-4.svg\n",
-      stderr: "ribbons: warning: talk-3.svg isn't a handout, so it wasn't removed\n",
+      stderr: "ribbons: warning: talk-3.svg isn't a page, so it wasn't removed\n",
     }
 
     expect file_names() == "lake talk-1.svg talk-3.svg" and read_file("talk-3.svg") == one_row

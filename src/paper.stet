@@ -87,3 +87,20 @@ pub fn Sheet.draw(self, title: Str, width: Size, height: Size, picture: Html) ->
     """
   svg.xml()
 }
+
+pub const longest_opening = 256  // in bytes, which is enough for a view of any size
+
+// Whether a file starts with the tag that `draw` writes, for a sheet and a view of the same shape.
+// Pages that were saved long ago have to count too, so keep this as it is if that tag changes.
+pub fn starts_as_page(start: [u8]) -> Bool {
+  view = start.cut_bytes(`viewBox="0 0 `).1 else return false
+  width = view.cut(' ').0.parse_digits(10) else return false
+  sheets = Paper.all.flat_map(paper => [Sheet { paper }, Sheet { paper, is_landscape: true }])
+  sheets.any(sheet => {
+    (across, down) = (F64(sheet.width()) / 10.0, F64(sheet.height()) / 10.0)
+    height = i128(width) * sheet.height() / sheet.width()
+    start.starts_with("""
+      <svg xmlns="http://www.w3.org/2000/svg" width="{across}mm" height="{down}mm" viewBox="0 0 {width} {height}" font-family="Arial, Helvetica, 'Liberation Sans', sans-serif" fill="#22282f">
+      """)
+  })
+}

@@ -87,7 +87,7 @@ ln -s talk-9.svg old/talk-6.svg
 mkfifo old/talk-8.svg
 expect_exit 0 "$PROGRAM" lake.txt --paper a4 --clear-old -o "$PWD/old/talk.SVG"
 printf '%s\n' "$PWD/old/talk-1.svg" "removed $PWD/old/talk-9.svg" | diff - out
-echo "ribbons: warning: $PWD/old/talk-8.svg isn't a handout, so it wasn't removed" | diff - err
+echo "ribbons: warning: $PWD/old/talk-8.svg isn't a page, so it wasn't removed" | diff - err
 [ "$(ls -A old)" = "$(seq -f 'talk-%g.svg' 8)" ]
 expect_text old/talk-1.svg 'Page 1 of 1'
 cmp printed.svg saved.svg
