@@ -724,6 +724,19 @@ test "--clear-old stops at a file that it can't remove, and says what it did" wi
   })
 }
 
+test "the same command finishes what a stopped --clear-old began" with scenarios {
+  with_tool(() => {
+    for number in 1..=8 { write_old_pages("talk-{number}.svg") }
+    scenarios.main_host().edit_disk(disk => { disk.denied = ["talk-4.svg"] })
+    expect clear_after_one().exit_code == 3
+    expect clear_after_one().exit_code == 3
+
+    scenarios.main_host().edit_disk(disk => { disk.denied = [] })
+    expect clear_after_one().exit_code == 0
+    expect file_names() == "lake talk-1.svg"
+  })
+}
+
 test "whichever file operation fails, --clear-old names just what it removed" with scenarios {
   // What's printed and what's left, as the run gets further.
   stages: List<(Text, Text)> = [
