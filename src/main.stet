@@ -93,6 +93,13 @@ spec fn was_free_or_plain(path: Path) -> Bool {
   }
 }
 
+// It was removed, or was found to be missing or something that has to stay.
+spec fn is_dealt_with(path: Path) -> Bool {
+  io.remove(path, _) returned _
+    or file_details.metadata(path, false) returned none
+    or is_page_or_empty(path, _) returned false
+}
+
 fn run(options: Options) {
   // Nothing is written until the handout is ready, and the output is known not to be an outline.
   claim before io.save_or_print(path, _) {
@@ -184,6 +191,16 @@ fn save_pages(pages: [Leaf], out: cli.File, clear_old: Bool) {
         and every passed in pages.size + 1..=number {
           file_details.metadata(page_path(named, passed), false) returned some(_)
         }
+    }
+  }
+
+  // Stopping here puts no leftover out of reach, since the count has none after this one.
+  claim before io.remove(path, _) {
+    last stem_of(out) returned named and any number: Int, end: Int {
+      path == page_path(named, number)
+        and number < end
+        and file_details.metadata(page_path(named, end), false) returned none
+        and every later in number + 1..end { is_dealt_with(page_path(named, later)) }
     }
   }
 

@@ -770,6 +770,44 @@ test "whichever file operation fails, --clear-old names just what it removed" wi
   })
 }
 
+type Stop = failed_call | kill | power_cut
+
+test "wherever --clear-old stops, the next run removes just the rest" with scenarios {
+  stop = each(Stop.all)
+  seed = if stop is :power_cut { each(0..8) } else { 0 }
+  with_tool(() => {
+    // The count goes on past 4 and 6, and ends at 8.
+    scenarios.write_file("talk-4.svg", own_drawing)
+    write_old_pages("talk-6.svg/kept.svg talk-9.svg")
+    var stopped_with = Set<Int>()
+    for steps in 0..100 {
+      write_old_pages("talk-1.svg talk-2.svg talk-3.svg talk-5.svg talk-7.svg")
+      scenarios.main_host().edit_disk(disk => match stop {
+        :failed_call => disk.failing_calls = [steps]
+        :kill => disk.snapshot_at = steps
+        :power_cut => disk.power_loss_after = steps
+      })
+
+      _ = clear_after_one()
+      scenarios.main_host().edit_disk(disk => match stop {
+        :failed_call => disk.failing_calls = []
+        :kill => {
+          disk = disk.at_snapshot()
+          disk.snapshot_at = -1
+        }
+        :power_cut => disk.restart(seed)
+      })
+
+      stopped_with.add([2, 3, 5, 7].count(number => all_files().has("talk-{number}.svg")))
+      expect clear_after_one().exit_code == 0
+      expect file_names() == "lake talk-1.svg talk-4.svg talk-6.svg/kept.svg talk-9.svg"
+    }
+
+    // The stops came before the first removal, between each two, and after the last.
+    expect stopped_with.size == 5
+  })
+}
+
 test "a power cut doesn't bring back the pages that were removed" with scenarios {
   with_tool(() => {
     expect run_command("- --paper a4 --rows 1 -o talk", input: doublet).exit_code == 0
