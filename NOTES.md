@@ -21,6 +21,7 @@ None.
 13. No new page is removed, nor any file with a name other than a leftover's.
 14. A run reaches only the files that I name, and the numbered ones named after `--out`.
 15. Making pages never replaces or removes anything but a page or an empty file.
+16. A stopped `--clear-old` never leaves a leftover out of the next one's reach.
 
 ## Other rules
 - Parallels are sets with one tag. If A goes with B and B goes with C, then A goes with C.
@@ -102,7 +103,7 @@ None.
   at its name. A link that leads nowhere is still something.
 - It only removes a page or an empty plain file. Anything else stays, and the count goes on past it.
   That gets a warning, unless it's a folder or a link, and the exit code is still 0.
-- If a leftover can't be looked at or removed, the exit code is 3, and the later ones stay. What was
+- It looks at every leftover, and then removes them from the last to the first. They're still
+  printed in number order.
+- If a leftover can't be looked at or removed, it stops there, and the exit code is 3. What was
   saved and removed is still printed.
-- A run that stops partway through removing leaves a gap in the numbers, which the next
-  `--clear-old` doesn't look past.

@@ -248,28 +248,36 @@ fn save_pages(pages: [Leaf], out: cli.File, clear_old: Bool) {
 
 // Removes the old pages after `last_page`. Even if it fails, `removed` gets the numbers that went.
 fn remove_leftovers(stem: system.Setting, last_page: Int, edit removed: List<Int>) {
-  var number = last_page
+  var end = last_page + 1
   loop {
-    invariant number >= last_page
-    invariant every passed in last_page + 1..=number {
+    invariant end > last_page
+    invariant every passed in last_page + 1..end {
       file_details.metadata(page_path(stem, passed), false) returned some(_)
     }
 
-    number += 1
-    path = page_path(stem, number)
+    path = page_path(stem, end)
     found = file_details.metadata(path, follow: false) else break
-    if found.kind is :link | :folder { continue }
-
-    if is_page_or_empty(path, found) {
-      io.remove(path, durable: false)
-      removed.push(number)
-    } else {
-      warn("{page_name(stem, number)} isn't a page, so it wasn't removed")
+    if found.kind is not :link | :folder and not is_page_or_empty(path, found) {
+      warn("{page_name(stem, end)} isn't a page, so it wasn't removed")
     }
+
+    end += 1
   }
 
-  // One sync of their folder keeps a power cut from bringing any of them back.
-  if not removed.is_empty() { io.sync_parent(page_path(stem, last_page + 1)) }
+  // The last goes first, so that a run which stops leaves no gap before those that remain.
+  for number in reverse last_page + 1..end {
+    invariant every later in number..end { is_dealt_with(page_path(stem, later)) }
+
+    path = page_path(stem, number)
+    found = file_details.metadata(path, follow: false) else continue
+    if not is_page_or_empty(path, found) { continue }
+
+    io.remove(path, durable: false)
+    removed.push(number)
+
+    // Without this, a power cut could undo one removal and keep the next, which would leave a gap.
+    io.sync_parent(path)
+  }
 }
 
 fn print_names(stem: system.Setting, pages: [Leaf], removed: [Int]) {
@@ -277,7 +285,7 @@ fn print_names(stem: system.Setting, pages: [Leaf], removed: [Int]) {
     Console.print(page_name(stem, at + 1) + if leaf.has_lesson { " (lesson)" } else { "" })
   }
 
-  for number in removed { Console.print("removed {page_name(stem, number)}") }
+  for number in removed.sorted() { Console.print("removed {page_name(stem, number)}") }
 }
 
 fn stem_of(out: cli.File) -> system.Setting {

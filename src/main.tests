@@ -710,17 +710,17 @@ test "if the disk fills up before the last page, --clear-old removes nothing" wi
   })
 }
 
-test "--clear-old stops at a file that it can't remove, and says what it did" with scenarios {
+test "--clear-old removes nothing if it can't look at a leftover" with scenarios {
   with_tool(() => {
     write_old_pages("talk-2.svg talk-3.svg talk-4.svg")
     scenarios.main_host().edit_disk(disk => { disk.denied = ["talk-3.svg"] })
     expect clear_after_one() == CommandResult {
       exit_code: 3,
-      stdout: "talk-1.svg\nremoved talk-2.svg\n",
+      stdout: "talk-1.svg\n",
       stderr: "ribbons: couldn't clear away the old pages: \"./talk-3.svg\": access is denied\n",
     }
 
-    expect file_names() == "lake talk-1.svg talk-3.svg talk-4.svg"
+    expect file_names() == "lake talk-1.svg talk-2.svg talk-3.svg talk-4.svg"
   })
 }
 
@@ -742,7 +742,7 @@ test "whichever file operation fails, --clear-old names just what it removed" wi
   stages: List<(Text, Text)> = [
     ("", "2 3"),
     ("talk-1.svg\n", "2 3"),
-    ("talk-1.svg\nremoved talk-2.svg\n", "3"),
+    ("talk-1.svg\nremoved talk-3.svg\n", "2"),
     ("talk-1.svg\nremoved talk-2.svg\nremoved talk-3.svg\n", ""),
   ]
   with_tool(() => {
