@@ -222,22 +222,29 @@ def check_at_random(rng, books, *options):
     check(books, lesson, paper, is_landscape, most_rows, *options)
 
 
-five_books = pictures.lettered_outline("abxcd efxgh x dcxba hgxfe")
-assert check(five_books, ["a", "g"], "letter", True, 5, "--keep-order") == 1
+def main():
+    five_books = pictures.lettered_outline("abxcd efxgh x dcxba hgxfe")
+    assert check(five_books, ["a", "g"], "letter", True, 5, "--keep-order") == 1
 
-# One card has stubs both ways, and its notes are longer than a page.
-assert check(pictures.lettered_outline("xay " + "a" * 20 + "xay" + "a" * 20), [], "a4", True, None)
+    # One card has stubs both ways, and its notes are longer than a page.
+    many_tellings = pictures.lettered_outline("xay " + "a" * 20 + "xay" + "a" * 20)
+    assert check(many_tellings, [], "a4", True, None)
 
-tall = [pictures.Episode(reference, "A long title. " * 150 + "End", "lost") for reference in "12"]
-assert check({"Luke": tall}, ["lost"], "letter", False, None) == 2
+    title = "A long title. " * 150 + "End"
+    tall = [pictures.Episode(reference, title, "lost") for reference in "12"]
+    assert check({"Luke": tall}, ["lost"], "letter", False, None) == 2
 
-for seed in range(80):
-    print("seed", seed)
-    rng = random.Random(seed)
-    check_at_random(rng, pictures.small_outline(rng))
-    check_at_random(rng, pictures.crowded_outline(rng), "--keep-order")
-    check_at_random(rng, pictures.large_outline(rng, rng.randint(2, 5), 40))
+    for seed in range(80):
+        print("seed", seed)
+        rng = random.Random(seed)
+        check_at_random(rng, pictures.small_outline(rng))
+        check_at_random(rng, pictures.crowded_outline(rng), "--keep-order")
+        check_at_random(rng, pictures.large_outline(rng, rng.randint(2, 5), 40))
 
-for book_count, story_size in [(4, 1000), (12, 200)]:
-    books = pictures.large_outline(random.Random(1), book_count, story_size)
-    assert check(books, [books["Book 0"][0].tag], "letter", False, None) > 1
+    for book_count, story_size in [(4, 1000), (12, 200)]:
+        books = pictures.large_outline(random.Random(1), book_count, story_size)
+        assert check(books, [books["Book 0"][0].tag], "letter", False, None) > 1
+
+
+if __name__ == "__main__":
+    main()
