@@ -1,15 +1,17 @@
 #!/usr/bin/env python3
 # Follows each ribbon through the SVG, and measures how far it runs along one with another tag.
 import math
+import random
 from collections import defaultdict, namedtuple
 from pathlib import Path
 
 import pages
 import pictures
-from pictures import Episode, box_of, of_class
+from pictures import GOLD_RIBBON, Episode, box_of, of_class
 
 LONGEST_OVERLAP = 100
 MOST_CURVES = 16  # at one height between two columns
+LEAST_ANGLE = 20  # in degrees. At less, two ribbons would seem to join and not to cross.
 STEP = 3  # about how far apart a ribbon's samples are
 CELL = 21  # further than any two ribbons can touch from
 
@@ -72,6 +74,20 @@ def contacts(joins, is_excused):
                             yield at, other, sample, nearest
 
 
+# A curve only gets thinner in company, and a gold one is never thinner than those beside it.
+def check_thickness(joins):
+    curves = [join for join in joins if join.start.top != join.end.top]
+    assert all(join.thickness == 20 for join in joins if join.start.top == join.end.top)
+    for join in curves:
+        usual = 14 if join.color == GOLD_RIBBON else 9
+        assert 3 <= join.thickness <= usual, join.start
+        assert join.thickness == usual or len(curves) > 1, join.start
+        if join.color == GOLD_RIBBON:
+            for other in curves:
+                if other.start.column < join.end.column and join.start.column < other.end.column:
+                    assert join.thickness >= other.thickness, (join.start, other.start)
+
+
 # Returns the most curves that pass one height between two columns.
 def check_chart(chart, cards):
     joins = pictures.read_joins(chart, cards)
@@ -81,14 +97,19 @@ def check_chart(chart, cards):
     excused = [gutter for gutter in gutters if crowds[gutter] > MOST_CURVES]
 
     touching = defaultdict(list)
-    for at, other, sample, _ in contacts(joins, lambda x: any(a < x < b for a, b in excused)):
+    for at, other, sample, near in contacts(joins, lambda x: any(a < x < b for a, b in excused)):
         touching[at, other].append(sample)
+        if math.dist(sample[:2], near[:2]) < STEP / 2:
+            angle = abs((sample.angle - near.angle + 90) % 180 - 90)
+            assert angle >= LEAST_ANGLE, (joins[at].start, joins[other].start, sample)
 
     for pair, samples in touching.items():
         start = last = -math.inf
         for along in sorted(sample.along for sample in samples):
             start, last = along if along - last > 2.5 * STEP else start, along
             assert last - start <= LONGEST_OVERLAP, [joins[at].start for at in pair]
+
+    check_thickness(joins)
     return max(crowds.values(), default=0)
 
 
@@ -97,19 +118,17 @@ def check_picture(books, lesson, *options):
     return check_chart(chart, pictures.read_cards(chart, books))
 
 
-# Returns how many pages there are.
+# Returns that count for each page.
 def check_pages(books, lesson, paper, *options):
     *_, chart, _ = pictures.draw(books, lesson, options)
     drawn = pages.draw_pages(books, lesson, [*options, "--paper", paper])
     pages.read_cards(drawn, books, pictures.read_cards(chart, books))
-    for page in drawn:
-        check_chart(page.chart, list(page.cards))
-    return len(drawn)
+    return [check_chart(page.chart, list(page.cards)) for page in drawn]
 
 
-def outline_of(*tellings):
+def outline_of(*tellings, title="A title"):
     return {
-        f"Book {number}": [Episode(f"{at + 1}", "A title", f"{tag}") for at, tag in enumerate(tags)]
+        f"Book {number}": [Episode(f"{at + 1}", title, f"{tag}") for at, tag in enumerate(tags)]
         for number, tags in enumerate(tellings)
     }
 
@@ -124,6 +143,52 @@ def read_gospels():
     return books
 
 
+# The first and last books have a long run in common, and up to 20 other episodes that move across
+# it, in step, in reverse or anyhow. Any books in between have the run, and few of the others.
+def moved_outline(rng):
+    run = [f"run {at}" for at in range(rng.choice([21, 21, 40]))]
+    moved = [f"moved {at}" for at in range(rng.choice([2, 3, 5, 8, 12, 15, 16, 16, 20]))]
+    order = rng.choice([moved, moved[::-1], rng.sample(moved, len(moved))])
+    early = rng.choice([0, len(moved), len(moved) // 2])
+    before, after = moved[:early], moved[early:]
+    first = before + run + after
+    last = [tag for tag in order if tag in after] + run + [tag for tag in order if tag in before]
+    between = [run + rng.sample(moved, rng.randint(0, 2)) for _ in range(rng.choice([0, 0, 1, 2]))]
+    return outline_of(first, *between, last, title=rng.choice(["", "A title"]))
+
+
+# Nearly every card has a curve, and so does the card across from it. Some are doublets.
+def shuffled_outline(rng):
+    tags = range(rng.randint(3, 30))
+    pick = rng.choice([rng.sample, rng.sample, rng.choices])
+    sizes = [rng.randint(len(tags) // 2, len(tags)) for _ in range(rng.randint(2, 4))]
+    return outline_of(*(pick(tags, k=size) for size in sizes), title=rng.choice(["", "A title"]))
+
+
+# The other scripts' checks keep gaps and stubs apart, however large the crowd.
+def check_at_random(rng, books):
+    lesson, paper = pictures.random_lesson(rng, books), rng.choice(["letter", "a4"])
+    pages.check(books, lesson, paper, False, None, "--keep-order")
+    pictures.check(books, lesson, "--keep-order")
+    check_pages(books, lesson, paper, "--keep-order")
+    return check_picture(books, lesson, "--keep-order")
+
+
 assert check_picture(outline_of([*"ab", *range(40)], [*range(40), *"ab"]), ["a"]) == 2
-assert check_pages(outline_of([*"ab", *range(5)], [*range(5), *"ab"]), ["a", "b"], "a4") == 1
+assert check_pages(outline_of([*"ab", *range(5)], [*range(5), *"ab"]), ["a", "b"], "a4") == [2]
 assert check_picture(read_gospels(), ["cleansing the temple"]) <= 14
+check_pages(read_gospels(), ["the lord's prayer"], "a4")
+
+# Sixteen curves cross on the first page, between the stubs of y and z.
+first, last = [*"y", *range(8), *"mn", *range(8, 16)], [*"z", *range(15, 7, -1), *"mn", *range(8)]
+books = outline_of([*first, *"abcdefghz"], [*last, *"abcdefghy"], "mn", "mn", "mn", title="")
+assert pages.check(books, ["0", "y"], "a4", False, 27, "--keep-order") == 2
+assert check_pages(books, ["0", "y"], "a4", "--keep-order", "--rows", "27") == [16, 0]
+
+crowds = set()
+for seed in range(25):
+    print("seed", seed)
+    rng = random.Random(seed)
+    for make in moved_outline, shuffled_outline, pictures.crowded_outline, pictures.small_outline:
+        crowds.add(check_at_random(rng, make(rng)))
+assert MOST_CURVES in crowds and max(crowds) > MOST_CURVES, crowds
