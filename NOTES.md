@@ -47,7 +47,7 @@ None.
   the same from week to week.
 - If a lesson's name fits several episodes, as when a book has one reference twice, it names all.
 - A lesson that names nothing is refused. A blank `lesson:` line is ignored.
-- A curve goes behind a book, and comes out again, through a gap above or below a row. A doublet's
+- A curve goes straight across behind a book, along one gap above or below a row. A doublet's
   curves share a gap. Those with different tags never do.
 - If more tags curve past one book than there are gaps, an empty row is added at the bottom for each
   gap that's missing. A handout that has enough gaps gets no extra room.

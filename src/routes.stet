@@ -1,6 +1,6 @@
 // Works out the points that a ribbon goes through, on its way from one card to another.
 import ./drawing { Point }
-import ./page { Card, Page, holds_every_card, misses_every_card, panel_padding }
+import ./page { Card, Column, Page, holds_every_card, misses_every_card, panel_padding }
 import ./ribbons { Ribbon }
 import ./story { Book }
 
@@ -21,25 +21,27 @@ spec fn is_beside(point: Point, edge: Int, card: Card) -> Bool {
   point.x == edge and card.top <= point.y <= card.top + card.height
 }
 
-// From one point to the next, a ribbon goes straight across a panel's edge, and beside no card.
-spec fn crosses_clear(before: Point, after: Point, edge: Int, cards: [Card]) -> Bool {
-  before.x < edge < after.x and before.y == after.y and misses_every_card(before.y, cards)
+// From one point to the next, a ribbon goes straight across a whole panel, and beside no card.
+spec fn crosses_clear(before: Point, after: Point, column: Column) -> Bool {
+  before.x < column.left
+    and column.left + column.width < after.x
+    and before.y == after.y
+    and misses_every_card(before.y, column.cards)
 }
 
-// The points cross both edges of each of these books in that way.
+// The points cross each of these books in that way.
 spec fn passes_clear(points: [Point], chart: Page, first: Int, end: Int) -> Bool {
   every book in first..end {
-    at = 1 + 4 * (book - first)
-    at + 3 < points.size
+    at = 1 + 2 * (book - first)
+    at + 1 < points.size
       and chart.columns.get(book) is some(column)
-      and crosses_clear(points[at], points[at + 1], column.left, column.cards)
-      and crosses_clear(points[at + 2], points[at + 3], column.left + column.width, column.cards)
+      and crosses_clear(points[at], points[at + 1], column)
   }
 }
 
-// How far down a ribbon's route crosses a book that it passes. Side 0 is the left, and 1 the right.
+// How far down a ribbon's route is at a book that it passes. Side 0 is the left, and 1 the right.
 pub spec fn height_at(points: [Point], ribbon: Ribbon, book: Int, side: Int) -> Int {
-  points.get(1 + 4 * (book - ribbon.from.book - 1) + 2 * side)?.y else 0
+  points.get(1 + 2 * (book - ribbon.from.book - 1) + side)?.y else 0
 }
 
 // A page needs a gap for each tag that curves past one book.
@@ -54,7 +56,7 @@ pub fn gaps_needed(books: [Book], curves: [Ribbon]) -> Size {
 }
 
 // Keeps curves with different tags in different gaps. In one gap they would merge, and so seem to
-// join episodes that aren't parallel. Both fields go by the x of a panel's edge.
+// join episodes that aren't parallel. Both fields go by the x of a panel's left edge.
 pub type Router { gap_of: Map<(Int, Text?), Int>, taken: Set<(Int, Int)> }
   claim every key, gap in @gap_of { @taken.has((key.0, gap)) }
   claim every edge: Int, one: Text?, other: Text? {
@@ -88,13 +90,12 @@ pub spec fn Router.is_in_lane(
       if y == chart.card(ribbon.to).middle() {
         left == y and right == y and misses_every_card(y, column.cards)
       } else {
-        @gave_gap_to(tag, column.left, left, chart.gaps)
-          and @gave_gap_to(tag, column.left + column.width, right, chart.gaps)
+        left == right and @gave_gap_to(tag, column.left, left, chart.gaps)
       }
     }
 }
 
-// Returns the ribbon's start, two points for each edge of each book that it passes, and its end.
+// Returns the ribbon's start, a point on each side of each book that it passes, and its end.
 // If it crossed an edge beside a card, it could run into the end of that card's own ribbon, and so
 // seem to join the card.
 pub fn Router.route(edit self, chart: Page, ribbon: Ribbon, tag: Text?) -> List<Point> {
@@ -111,42 +112,34 @@ pub fn Router.route(edit self, chart: Page, ribbon: Ribbon, tag: Text?) -> List<
   span = span_of(chart, ribbon)
   var points: List<Point> = [Point { x: span.x1, y: span.y1 }]
   for book in ribbon.from.book + 1..ribbon.to.book {
-    column = chart.columns[book]
-    points.extend(@crossing(span, tag, column.left, column.cards, chart.gaps))
-    points.extend(@crossing(span, tag, column.right(), column.cards, chart.gaps))
+    points.extend(@crossing(span, tag, chart.columns[book], chart.gaps))
   }
 
   points.push(Point { x: span.x2, y: span.y2 })
   points
 }
 
-// Crosses a panel's edge as near as it can to the straight line between the ribbon's ends.
-fn Router.crossing(
-  edit self,
-  span: Span,
-  tag: Text?,
-  edge: Int,
-  cards: [Card],
-  gaps: [Int],
-) -> [Point; 2] {
-  proved require every gap in gaps { misses_every_card(gap, cards) }
-  claim crosses_clear(result[0], result[1], edge, cards) and @keeps_gaps_of(old self)
+// Crosses a panel as near as it can to the straight line between the ribbon's ends. It keeps to one
+// height all the way, so no two tags can meet behind a book.
+fn Router.crossing(edit self, span: Span, tag: Text?, column: Column, gaps: [Int]) -> [Point; 2] {
+  proved require every gap in gaps { misses_every_card(gap, column.cards) }
+  claim crosses_clear(result[0], result[1], column) and @keeps_gaps_of(old self)
   claim if span.y1 == span.y2 {
     result[0].y == span.y1
   } else {
-    @gave_gap_to(tag, edge, result[0].y, gaps)
+    @gave_gap_to(tag, column.left, result[0].y, gaps)
   }
 
   Span { x1, y1, x2, y2 } = span
-  var y = y1 + (y2 - y1) * (edge - x1) / (x2 - x1)
+  var y = y1 + (y2 - y1) * (column.left + column.width / 2 - x1) / (x2 - x1)
   if y1 != y2 {
     nearest = gaps.find_min_by(gap => (gap - y).abs()) else panic("every page has a gap")
-    y = gaps[@take_gap(tag, edge, nearest, gaps.size)]
-  } else if cards.any(card => card.top <= y <= card.top + card.height) {
+    y = gaps[@take_gap(tag, column.left, nearest, gaps.size)]
+  } else if column.cards.any(card => card.top <= y <= card.top + card.height) {
     panic("a book has no card where a level ribbon passes it")
   }
 
-  [Point { x: edge - panel_padding, y }, Point { x: edge + panel_padding, y }]
+  [Point { x: column.left - panel_padding, y }, Point { x: column.right() + panel_padding, y }]
 }
 
 // A tag takes one gap, even for a doublet.

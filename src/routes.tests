@@ -3,10 +3,11 @@ import ./samples { books_of }
 
 fn card_at(top: Int) -> Card { Card { top, height: 44, reference: "1", title_lines: [] } }
 
-// Where a curve that's heading for `wanted` crosses the edge of a book whose third row is empty.
-fn Router.crosses_at(edit self, tag: Text, wanted: Int, edge: Int = 100) -> Int {
-  span = Span { x1: edge - 100, y1: wanted - 50, x2: edge + 100, y2: wanted + 50 }
-  @crossing(span, tag, edge, [card_at(0), card_at(52), card_at(156)], [-4, 48, 100, 152, 204])[0].y
+// Where a curve that's heading for `wanted` crosses a book whose third row is empty.
+fn Router.crosses_at(edit self, tag: Text, wanted: Int, left: Int = 100) -> Int {
+  span = Span { x1: left - 100, y1: wanted - 50, x2: left + 150, y2: wanted + 50 }
+  column = Column { name: "A", left, width: 50, cards: [card_at(0), card_at(52), card_at(156)] }
+  @crossing(span, tag, column, [-4, 48, 100, 152, 204])[0].y
 }
 
 test "a curve moves to the nearest gap between rows" {
@@ -15,12 +16,12 @@ test "a curve moves to the nearest gap between rows" {
   expect router.crosses_at("a", wanted) == chosen
 }
 
-test "a gap is kept for one tag, at one edge" {
+test "a gap is kept for one tag, in one book" {
   var router = Router.new()
   expect router.crosses_at("a", 48) == 48
   expect router.crosses_at("b", 48) == -4
   expect router.crosses_at("a", 152) == 48
-  expect router.crosses_at("b", 48, edge: 300) == 48
+  expect router.crosses_at("b", 48, left: 300) == 48
 }
 
 test "as many tags as there are gaps each get their own" {

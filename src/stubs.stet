@@ -61,14 +61,14 @@ pub fn edges(chart: Page, stubs: [Stub]) -> Set<Int> {
 }
 
 // Keeps a route straight until it's clear of any stubs at a panel's edge, since a steep curve would
-// run through them. Every fourth point of a route is where it sets out across a gutter.
+// run through them. Every other point of a route is where it sets out across a gutter.
 pub fn steer_clear(points: [Point], chart: Page, ribbon: Ribbon, edges: Set<Int>) -> List<Point> {
   var steered = List<Point>()
   for at, point in points {
     steered.push(point)
-    if at % 4 != 0 { continue }
+    if at % 2 != 0 { continue }
 
-    book = ribbon.from.book + at / 4
+    book = ribbon.from.book + at / 2
     (left, right) = (chart.columns[book].right(), chart.columns[book + 1].left)
     if edges.has(left) { steered.push(Point { x: left + clearance, y: point.y }) }
     if edges.has(right) {

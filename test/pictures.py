@@ -213,7 +213,9 @@ def check_passing_curves(panels, cards, joins):
             assert len({y for curve in join.curves for _, y in curve}) == 1, join
             continue
         for passed in range(join.start.column + 1, join.end.column):
-            for edge in panels[passed].left, panels[passed].right:
+            edges = panels[passed].left, panels[passed].right
+            assert len({round(height_at(join.curves, x)) for x in (*edges, sum(edges) / 2)}) == 1
+            for edge in edges:
                 reach = join.thickness / 2
                 heights = [height_at(join.curves, x) for x in (edge - reach, edge, edge + reach)]
                 top, bottom = min(heights), max(heights)
