@@ -13,8 +13,11 @@ None.
 7. Saving a handout never destroys my outline.
 8. Two cards have the same number only if I marked them as parallel, and both ends of every curve
    have the same number.
-9. Ribbons with different tags never merge, for any number of books. Nor does a stub merge with
-   another tag's stub or ribbon.
+9. Ribbons with different tags may cross, but never run along each other, for any number of books.
+   No overlap is longer than 100 px, and white shows between curves that run side by side. Only
+   where more than 16 curves pass one height between two columns may curves overlap, between those
+   two. However many there are, two tags never share a gap, and a stub never merges with another
+   tag's stub or ribbon.
 10. On pages, every episode has one card on exactly one page, in its book's order.
 11. Every parallel of a page's episodes is on that page, or named there with its right page number.
 12. Nothing is removed unless I gave `--clear-old` and every new page has been saved.
@@ -28,6 +31,11 @@ None.
 - The week's lesson is the episodes that are named, each with all of its parallels.
 - Without `--paper`, the whole handout is one picture, however long it is. Nothing is cropped.
 - Columns are always the same distance apart, however many curves run between them.
+- A curve that's by itself between two columns sweeps straight across. Where several tags' curves
+  pass one height, each tag goes up or down a lane of its own, which a doublet's curves share.
+- A curve is 9 px thick, or 14 if it's gold, and thinner where its lanes need that, down to 3 px. It
+  has one thickness from end to end, which may differ on a page.
+- Between any two columns, a gold curve is never thinner than another curve.
 - A tag gets a number if at least one of its ribbons is a curve. Every card with that tag shows it,
   even one whose own ribbons are level, and both tellings of a doublet. No other card has a number.
 - Numbers run 1, 2, 3 and so on, in the order that their tags first appear, reading down the
@@ -43,8 +51,8 @@ None.
 - A book may use a tag twice, for a doublet. Each telling is joined to the neighboring books'
   tellings, but never to the other one in its own book.
 - A tag that only one book uses gets a warning, and its episodes are drawn as unique.
-- The lesson never changes the columns, the rows (even the empty ones) or the numbers, so they stay
-  the same from week to week.
+- The lesson never changes the columns, the rows (even the empty ones), the numbers or where a curve
+  goes, so they stay the same from week to week.
 - If a lesson's name fits several episodes, as when a book has one reference twice, it names all.
 - A lesson that names nothing is refused. A blank `lesson:` line is ignored.
 - A curve goes straight across behind a book, along one gap above or below a row. A doublet's

@@ -28,15 +28,19 @@ pub fn frame(style: CardStyle, left: Int, top: Int, width: Int, height: Int) -> 
 
 pub data Stroke { color: Text, thickness: Int }
 
-pub data Point { x: Int, y: Int }
+// A curve is horizontal at a point, unless it's upright there.
+pub data Point { x: Int, y: Int, is_upright: Bool = false }
 
-// It's horizontal at each point, and so it's straight between two that are level.
+// The control point that takes a curve out of this point, on its way to or from the other.
+fn Point.handle(self, other: Point) -> Text {
+  if @is_upright { "{@x} {(@y + other.y) / 2}" } else { "{(@x + other.x) / 2} {@y}" }
+}
+
 pub fn curve(points: [Point], stroke: Stroke) -> Html {
   var path = "M{points[0].x} {points[0].y}"
   for at in 1..points.size {
     (from, to) = (points[at - 1], points[at])
-    middle = (from.x + to.x) / 2
-    path.add(" C{middle} {from.y} {middle} {to.y} {to.x} {to.y}")
+    path.add(" C{from.handle(to)} {to.handle(from)} {to.x} {to.y}")
   }
 
   """

@@ -3,6 +3,7 @@ import markup
 import ./badge
 import ./drawing { CardStyle, Point, Stroke, curve, frame, ink, label }
 import ./header { Header }
+import ./lanes { Gutter, Hop, Side, Thickness }
 import ./legend
 import ./lesson { Lesson }
 import ./lettering { Face }
@@ -30,7 +31,14 @@ pub data Handout {
 pub type Turns = Map<Text?, Int>
 
 // A ribbon as it's drawn.
-data Strand { ribbon: Ribbon, points: List<Point>, is_level: Bool, is_lesson: Bool, stroke: Stroke }
+data Strand {
+  ribbon: Ribbon,
+  tag: Text?,
+  points: List<Point>,
+  is_level: Bool,
+  is_lesson: Bool,
+  stroke: Stroke,
+}
 
 // The picture's size, and where its parts go.
 data Sheet { width: Int, height: Int, chart_left: Int, chart_top: Int, legend_top: Int }
@@ -95,12 +103,10 @@ pub fn draw_chart(handout: Handout, turns: Turns, page_stubs: [Stub]) -> Html {
   proved require holds_every_card(handout.chart) and is_in_rows(handout.chart)
 
   chart = handout.chart
-  strands = handout.strands(turns)
-  stub_edges = stubs.edges(chart, page_stubs)
-  paths = strands.map(strand => {
-    draw_ribbon(stubs.steer_clear(strand.points, chart, strand.ribbon, stub_edges), strand.stroke)
-  })
-
+  routed = handout.strands(turns)
+  gutters = gutters_of(chart, routed, page_stubs)
+  strands = thinned(routed, gutters)
+  paths = strands.map(strand => draw_ribbon(strand.course(gutters), strand.stroke))
   panels = chart.columns.map(column => draw_panel(column, chart.height))
   ends = strands.map(strand => draw_ends(chart, strand))
   arrows = page_stubs.map(stub => stub.draw(chart, handout.curve_color(stub.place, turns)))
@@ -188,9 +194,10 @@ fn Handout.strands(self, turns: Turns) -> List<Strand> {
       @curve_color(ribbon.from, turns)
     }
 
-    thickness = if is_level { 20 } else if is_lesson { 14 } else { 9 }
+    thickness = if is_level { 20 } else if is_lesson { lanes.thickest } else { 9 }
     strands.push(Strand {
       ribbon,
+      tag,
       points,
       is_level,
       is_lesson,
@@ -209,6 +216,100 @@ fn Handout.strands(self, turns: Turns) -> List<Strand> {
   }
 
   strands.sorted_by(strand => (not strand.is_level, strand.is_lesson))
+}
+
+// Its way across the gutter on this book's right.
+fn Strand.hop(self, book: Int) -> Hop {
+  at = 2 * (book - @ribbon.from.book)
+  Hop { tag: @tag, from: @points[at], to: @points[at + 1], is_level: @is_level }
+}
+
+// Returns the gutter on each book's right, apart from the last's.
+fn gutters_of(chart: Page, strands: [Strand], page_stubs: [Stub]) -> List<Gutter> {
+  var hops = List.filled(chart.columns.size - 1, List<Hop>())
+  for strand in strands {
+    for book in strand.ribbon.from.book..strand.ribbon.to.book { hops[book].push(strand.hop(book)) }
+  }
+
+  stub_edges = stubs.edges(chart, page_stubs)
+  List.filled_by(hops.size, book => {
+    (left, right) = (chart.columns[book].right(), chart.columns[book + 1].left)
+    Gutter.new(
+      Side { edge: left, has_stubs: stub_edges.has(left) },
+      Side { edge: right, has_stubs: stub_edges.has(right) },
+      hops[book],
+    )
+  })
+}
+
+// Its route, with the points that take it across each gutter.
+fn Strand.course(self, gutters: [Gutter]) -> List<Point> {
+  var points = List<Point>()
+  for book in @ribbon.from.book..@ribbon.to.book {
+    hop = @hop(book)
+    points.push(hop.from)
+    points.append(gutters[book].waypoints(hop))
+    points.push(hop.to)
+  }
+
+  points
+}
+
+spec fn share_a_gutter(one: Ribbon, other: Ribbon) -> Bool {
+  max(one.from.book, other.from.book) < min(one.to.book, other.to.book)
+}
+
+// Makes each curve thin enough for all of its lanes.
+fn thinned(strands: [Strand], gutters: [Gutter]) -> List<Strand> {
+  // Nothing else changes, and nothing gets thicker, so ribbons stay apart in their gaps.
+  claim result.size == strands.size and every at, strand in strands {
+    thickness = result[at].stroke.thickness
+    result[at] == Strand { ..strand, stroke: Stroke { ..strand.stroke, thickness } }
+      and min(3, strand.stroke.thickness) <= thickness <= strand.stroke.thickness
+  }
+
+  claim every gold in result {
+    every other in result {
+      if gold.is_lesson and not gold.is_level and not other.is_level {
+        if share_a_gutter(gold.ribbon, other.ribbon) {
+          gold.stroke.thickness >= other.stroke.thickness
+        }
+      }
+    }
+  }
+
+  // A gold curve limits each gutter that it crosses, which may make another gold one thinner too.
+  var limits = List.filled(gutters.size, Thickness(lanes.thickest))
+  while strands.first_where(it => it.is_outdone(gutters, limits)) is some(gold) {
+    thickness = gold.thickness_in(gutters, limits)
+    for book in gold.ribbon.from.book..gold.ribbon.to.book { limits[book] = thickness }
+  }
+
+  strands.map(strand => {
+    Strand {
+      ..strand,
+      stroke: Stroke { ..strand.stroke, thickness: strand.thickness_in(gutters, limits) },
+    }
+  })
+}
+
+fn Strand.thickness_in(self, gutters: [Gutter], limits: [Thickness]) -> Int {
+  var thickness = @stroke.thickness
+  if @is_level { return thickness }
+
+  for book in @ribbon.from.book..@ribbon.to.book {
+    thickness = min(thickness, min(gutters[book].room_for(@tag), limits[book]))
+  }
+
+  thickness
+}
+
+// It's a gold curve, and one of its gutters allows a thicker one.
+fn Strand.is_outdone(self, gutters: [Gutter], limits: [Thickness]) -> Bool {
+  if @is_level or not @is_lesson { return false }
+
+  thickness = @thickness_in(gutters, limits)
+  limits[@ribbon.from.book..@ribbon.to.book].any(limit => limit > thickness)
 }
 
 fn draw_ribbon(points: [Point], stroke: Stroke) -> Html {

@@ -2,7 +2,6 @@
 import markup
 import ./drawing { Point, ink }
 import ./page { Page, panel_padding }
-import ./ribbons { Ribbon }
 import ./story { Place }
 
 pub const length = 26  // from the card's side
@@ -11,8 +10,8 @@ const head_width = 18
 const head_height = 9
 const longest_reach = 22  // from the card's middle to the tip
 
-// The thickest curve can turn this far from a panel's edge, and not touch a stub there.
-const clearance = length - panel_padding + 8
+// How far it sticks out from its panel, with its outline.
+pub const overhang = length - panel_padding + 1
 
 // It leaves one side of a card, and points up for an earlier page or down for a later one.
 pub data Stub { place: Place, is_on_right: Bool, is_up: Bool }
@@ -58,23 +57,4 @@ pub fn edges(chart: Page, stubs: [Stub]) -> Set<Int> {
     column = chart.columns[stub.place.book]
     if stub.is_on_right { column.right() } else { column.left }
   }))
-}
-
-// Keeps a route straight until it's clear of any stubs at a panel's edge, since a steep curve would
-// run through them. Every other point of a route is where it sets out across a gutter.
-pub fn steer_clear(points: [Point], chart: Page, ribbon: Ribbon, edges: Set<Int>) -> List<Point> {
-  var steered = List<Point>()
-  for at, point in points {
-    steered.push(point)
-    if at % 2 != 0 { continue }
-
-    book = ribbon.from.book + at / 2
-    (left, right) = (chart.columns[book].right(), chart.columns[book + 1].left)
-    if edges.has(left) { steered.push(Point { x: left + clearance, y: point.y }) }
-    if edges.has(right) {
-      steered.push(Point { x: right - clearance, y: points[at + 1].y })
-    }
-  }
-
-  steered
 }

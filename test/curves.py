@@ -119,9 +119,9 @@ def check_picture(books, lesson, *options):
 
 
 # Returns that count for each page.
-def check_pages(books, lesson, paper, *options):
+def check_pages(books, lesson, paper, *options, most_rows=1000):
     *_, chart, _ = pictures.draw(books, lesson, options)
-    drawn = pages.draw_pages(books, lesson, [*options, "--paper", paper])
+    drawn = pages.draw_pages(books, lesson, [*options, "--paper", paper, "--rows", str(most_rows)])
     pages.read_cards(drawn, books, pictures.read_cards(chart, books))
     return [check_chart(page.chart, list(page.cards)) for page in drawn]
 
@@ -179,11 +179,14 @@ assert check_pages(outline_of([*"ab", *range(5)], [*range(5), *"ab"]), ["a", "b"
 assert check_picture(read_gospels(), ["cleansing the temple"]) <= 14
 check_pages(read_gospels(), ["the lord's prayer"], "a4")
 
-# Sixteen curves cross on the first page, between the stubs of y and z.
-first, last = [*"y", *range(8), *"mn", *range(8, 16)], [*"z", *range(15, 7, -1), *"mn", *range(8)]
-books = outline_of([*first, *"abcdefghz"], [*last, *"abcdefghy"], "mn", "mn", "mn", title="")
-assert pages.check(books, ["0", "y"], "a4", False, 27, "--keep-order") == 2
-assert check_pages(books, ["0", "y"], "a4", "--keep-order", "--rows", "27") == [16, 0]
+# A crowd of curves crosses on the first page, between the stubs of y and z.
+for half in 2, 4, 6, 8, 9, 15:
+    tags = [*range(half), "m", "n", *range(half, 2 * half)]
+    mirrored = [*tags[: half + 1 : -1], "m", "n", *tags[half - 1 :: -1]]
+    tellings = ["y", *tags, *"abcz"], ["z", *mirrored, *"abcy"], "mn", "mn", "mn"
+    books, lesson, rows = outline_of(*tellings, title=""), ["0", "y"], len(tags) + 4
+    assert pages.check(books, lesson, "a4", False, rows, "--keep-order") == 2
+    assert check_pages(books, lesson, "a4", "--keep-order", most_rows=rows) == [2 * half, 0]
 
 crowds = set()
 for seed in range(25):

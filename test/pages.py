@@ -82,8 +82,8 @@ def check_ribbons(page, whole_joins):
     cards = list(page.cards)
     joins = pictures.read_joins(page.chart, cards)
     here = set(page.cards.values())
-    expected = [join[:4] for join in whole_joins if join.start in here and join.end in here]
-    drawn = [(page.cards[start], page.cards[end], *looks) for start, end, *looks, _ in joins]
+    expected = [join[:3] for join in whole_joins if join.start in here and join.end in here]
+    drawn = [(page.cards[start], page.cards[end], color) for start, end, color, *_ in joins]
     assert Counter(drawn) == Counter(expected)
 
     panels = pictures.read_panels(page.chart, cards)
@@ -125,8 +125,10 @@ def check_misses(join, box):
     reach = join.thickness / 2
     for curve in join.curves:
         left, right = max(curve[0][0], box.left - reach), min(curve[3][0], box.right + reach)
-        if left < right:
-            top, bottom = sorted(pictures.height_at([curve], x) for x in (left, right))
+        if left <= right:
+            heights = [pictures.height_at([curve], x) for x in (left, right)]
+            is_upright = curve[0][0] == curve[3][0]
+            top, bottom = sorted([curve[0][1], curve[3][1]] if is_upright else heights)
             assert bottom + reach < box.top or box.bottom < top - reach, (join, box)
 
 
