@@ -294,6 +294,11 @@ fn thinned(strands: [Strand], gutters: [Gutter]) -> List<Strand> {
 }
 
 fn Strand.thickness_in(self, gutters: [Gutter], limits: [Thickness]) -> Int {
+  claim min(3, @stroke.thickness) <= result <= @stroke.thickness
+  claim @is_level or every book in @ribbon.from.book..@ribbon.to.book {
+    book < limits.size and result <= limits[book]
+  }
+
   var thickness = @stroke.thickness
   if @is_level { return thickness }
 
@@ -306,6 +311,10 @@ fn Strand.thickness_in(self, gutters: [Gutter], limits: [Thickness]) -> Int {
 
 // It's a gold curve, and one of its gutters allows a thicker one.
 fn Strand.is_outdone(self, gutters: [Gutter], limits: [Thickness]) -> Bool {
+  claim result or @is_level or not @is_lesson or every book in @ribbon.from.book..@ribbon.to.book {
+    book < limits.size and limits[book] <= @thickness_in(gutters, limits)
+  }
+
   if @is_level or not @is_lesson { return false }
 
   thickness = @thickness_in(gutters, limits)

@@ -86,7 +86,17 @@ fn lane_numbers(tracks: [Track]) -> List<Int> {
 
   // `ends` has how far down each lane is taken. `first` falls as lanes are added on the left.
   var numbers = List<Int>(), ends = List<Int>(), first = 0
-  for track in tracks {
+  for done, track in tracks {
+    invariant numbers.size == done and every at, number in numbers {
+      0 <= number - first < ends.size and tracks[at].bottom <= ends[number - first]
+    }
+
+    invariant every later in 0..done {
+      every earlier in 0..later {
+        if numbers[earlier] == numbers[later] { tracks[earlier].bottom < tracks[later].top }
+      }
+    }
+
     // Curves that fall together don't cross if each is left of the last, or right if they rise.
     free = if track.is_falling() {
       ends.find_last_where(end => end < track.top)
