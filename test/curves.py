@@ -174,10 +174,17 @@ def check_at_random(rng, books):
     return check_picture(books, lesson, "--keep-order")
 
 
-assert check_picture(outline_of([*"ab", *range(40)], [*range(40), *"ab"]), ["a"]) == 2
-assert check_pages(outline_of([*"ab", *range(5)], [*range(5), *"ab"]), ["a", "b"], "a4") == [2]
-assert check_picture(read_gospels(), ["cleansing the temple"]) <= 14
-check_pages(read_gospels(), ["the lord's prayer"], "a4")
+far = outline_of([*"ab", *range(40)], [*range(40), *"ab"])
+assert pictures.check(far, ["a"]) == 40 and check_picture(far, ["a"]) == 2
+
+near = outline_of([*"ab", *range(5)], [*range(5), *"ab"])
+assert pages.check(near, ["a", "b"], "a4", False, None) == 1
+assert check_pages(near, ["a", "b"], "a4") == [2]
+
+gospels = read_gospels()
+pictures.check(gospels, ["cleansing the temple"])
+assert check_picture(gospels, ["cleansing the temple"]) <= 14
+check_pages(gospels, ["the lord's prayer"], "a4")
 
 # A crowd of curves crosses on the first page, between the stubs of y and z.
 for half in 2, 4, 6, 8, 9, 15:
