@@ -173,6 +173,13 @@ fn Handout.strands(self, turns: Turns) -> List<Strand> {
     (strand.stroke.color == drawing.lesson_color) == @lesson.places.has(strand.ribbon.from)
   }
 
+  // The claims on thinning go by these.
+  claim every strand in result {
+    strand.is_lesson == @lesson.places.has(strand.ribbon.from)
+      and strand.is_level == @chart.is_level(strand.ribbon)
+      and strand.stroke.thickness >= 3
+  }
+
   // Ribbons are horizontal at a book's edge, so two that touched there would merge and not cross.
   claim every one in result {
     every other in result {
