@@ -35,6 +35,30 @@ test "draws ribbons behind the books, and marks the episodes that have none" wit
   })
 }
 
+const two_lanes_svg: Str = embed "golden/two_lanes.svg"
+
+test "a handout with two curves in lanes is drawn byte for byte as it has been" with scenarios {
+  input = """
+    lesson: a
+    [A]
+    1 | First | a
+    2 | Second | b
+    3 | | x
+    4 | | y
+    5 | | z
+    [B]
+    1 | | x
+    2 | | y
+    3 | | z
+    4 | First | a
+    5 | Second | b
+    """
+  with_tool(() => {
+    expect run_command("-", input: input) == CommandResult { stdout: two_lanes_svg }
+    expect file_names() == "lake"
+  })
+}
+
 fn is_before(svg: Str, first: Str, second: Str) -> Bool {
   svg.cut_text(">{first}</text>").1 is some(rest) and rest.contains(">{second}</text>")
 }
@@ -192,6 +216,31 @@ test "warns of a tag that joins nothing, and still draws" with scenarios {
   })
 }
 
+test "a misspelled tag leaves two dashed cards and no ribbon" with scenarios {
+  typo =
+    "[Mark]\n4:35-41 | Calming the storm | storm\n[Luke]\n8:22-25 | Calming the storm | strom\n"
+  with_tool(() => {
+    scenarios.write_file("typo.txt", typo)
+    run = run_command("typo.txt -o out.svg")
+    expect run.exit_code == 0 and run.stdout == "" and run.stderr.contains("strom")
+    svg = read_file("out.svg") else panic("it's saved")
+    expect svg.count("episode unique") == 2 and not svg.contains("class=\"ribbon\"")
+  })
+}
+
+test "an outline from Windows finds its lesson, whatever the case and spaces" with scenarios {
+  input = "\u{feff}Lesson: the  storm\r\n# From Windows\r\n"
+    + "[Mark]\r\n4:35-41 | Calming the storm | The Storm\r\n"
+    + "[Luke]\r\n8:22-25 | Calming the storm | the   STORM\r\n"
+  with_tool(() => {
+    expect run_command("- --paper letter -o talk.SVG", input: input)
+      == CommandResult { stdout: "talk-1.svg (lesson)\n" }
+    svg = read_file("talk-1.svg") else panic("it's saved")
+    expect svg.count("episode lesson") == 2 and svg.count("class=\"ribbon\"") == 1
+    expect file_names() == "lake talk-1.svg"
+  })
+}
+
 test "says what's wrong, and prints nothing else" with scenarios {
   with_tool(() => {
     expect run_command("-", input: "[Mark]\n")
@@ -207,6 +256,16 @@ test "a book's name with a bar is refused, and nothing is saved" with scenarios 
   with_tool(() => {
     expect run_command("- -o out.svg", input: input)
       == CommandResult { exit_code: 1, stderr: "ribbons: line 3: a book's name can't have a |\n" }
+    expect read_file("out.svg") is none
+  })
+}
+
+test "a book that's named twice is refused, and nothing is saved" with scenarios {
+  twice = "[Mark]\n4:1-9 | The sower\n\n[ mark ]\n4:35-41 | Calming the storm\n"
+  with_tool(() => {
+    scenarios.write_file("twice.txt", twice)
+    run = run_command("twice.txt -o out.svg")
+    expect run.exit_code == 1 and run.stdout == "" and run.stderr.contains("line 4")
     expect read_file("out.svg") is none
   })
 }
@@ -397,6 +456,17 @@ test "a card whose parallels are all on other pages isn't dashed" with scenarios
   })
 }
 
+test "a lesson that only one book has is gold and dashed, on its own page" with scenarios {
+  options = "--paper a4 --rows 2 --lesson 'MARK  4:26-29'"
+  with_tool(() => {
+    pages = pages_of(options, "lesson: storm\n{level_outline}", "out-1.svg (lesson)\nout-2.svg\n")
+    expect pages.map(svg => svg.count("episode unique_lesson")) == [1, 0]
+    expect pages.all(svg => not svg.contains("episode lesson"))
+    (_, some(card)) = pages[0].cut_text("episode unique_lesson") else panic("it's there")
+    expect first_text(card) == "4:26-29"
+  })
+}
+
 test "--rows doesn't count a page's empty rows" with scenarios {
   with_tool(() => {
     svg = crowded_page()
@@ -419,6 +489,29 @@ test "if a later page would be refused, none is saved" with scenarios {
     expect run.exit_code == 2 and run.stdout == ""
     expect read_file("talk-2.svg") == level_outline and read_file("talk-1.svg") is none
     expect run_command("talk-1.svg").exit_code == 2
+  })
+}
+
+test "pages never replace a teacher's notes, and the error lists them" with scenarios {
+  with_tool(() => {
+    scenarios.write_file("talk-1.svg", "My notes\n")
+    scenarios.write_file("talk-3.svg", "More notes\n")
+    at_first = all_files()
+    expect run_command("- --paper a4 --rows 1 -o talk.svg", input: level_outline) == CommandResult {
+      exit_code: 2,
+      stderr: "ribbons: talk-1.svg, talk-3.svg aren't pages, so choose another --out\n",
+    }
+
+    expect all_files() == at_first
+  })
+}
+
+test "pages for a missing folder make no file or folder" with scenarios {
+  with_tool(() => {
+    run = run_command("- --paper a4 -o nowhere/talk.svg", input: level_outline)
+    expect run.exit_code == 3 and run.stdout == "" and run.stderr.contains("couldn't write")
+    expect file_names() == "lake"
+    expect run_command("nowhere").stderr.contains("no such file or folder")
   })
 }
 
