@@ -5,7 +5,7 @@ import ./handout { Handout, Turns, name_height, narrowest }
 import ./header
 import ./legend
 import ./notes { Notes }
-import ./page { Strip, is_cut_from }
+import ./charts { Strip, is_cut_from }
 import ./paper { Sheet }
 import ./parts
 
@@ -13,7 +13,7 @@ const chart_gap = 20  // between the columns and what's under them
 const notes_gap = 12  // between the notes and the legend
 
 // One page, ready to save.
-pub data Leaf { svg: Text, has_lesson: Bool }
+pub data Page { svg: Text, has_lesson: Bool }
 
 // What all the pages share.
 data Booklet {
@@ -40,7 +40,7 @@ fn stack(header_height: Int, chart_height: Int, notes_height: Int, has_numbers: 
   Stack { chart_top, notes_top, legend_top, height }
 }
 
-pub fn draw(whole: Handout, sheet: Sheet, most_rows: RowCount?) -> List<Leaf> {
+pub fn draw(whole: Handout, sheet: Sheet, most_rows: RowCount?) -> List<Page> {
   proved require whole.chart.is_sound()
 
   // There's a page for each strip.
@@ -70,7 +70,7 @@ pub fn draw(whole: Handout, sheet: Sheet, most_rows: RowCount?) -> List<Leaf> {
   List.filled_by(booklet.strips.size, at => booklet.draw_page(at))
 }
 
-fn Booklet.draw_page(self, at: Size) -> Leaf {
+fn Booklet.draw_page(self, at: Size) -> Page {
   proved require @whole.chart.is_sound() and @whole.chart.is_split_into(@strips)
   proved require @notes.chart == @whole.chart and at < @strips.size and @width >= narrowest
   claim before handout.draw_chart(drawn, _, _) {
@@ -93,19 +93,19 @@ fn Booklet.draw_page(self, at: Size) -> Leaf {
     has_numbers: @has_numbers,
     has_stubs: not part.stubs.is_empty(),
   )
-  picture: Html = """
+  contents: Html = """
     <g class="header">
-    {top.parts}</g>
+    {top.shapes}</g>
     <g class="chart" transform="translate({(top.width - chart.width) / 2} {chart_top})">
     {handout.draw_chart(part.handout, @turns, part.stubs)}</g>
     <g class="notes" transform="translate(0 {notes_top})">
-    {under.parts}</g>
+    {under.shapes}</g>
     <g class="legend" transform="translate(0 {legend_top})">
     {key}</g>
 
     """
-  Leaf {
-    svg: @sheet.draw(@whole.title, top.width, height, picture),
+  Page {
+    svg: @sheet.draw(@whole.title, top.width, height, contents),
     has_lesson: not part.handout.lesson.places.is_empty(),
   }
 }

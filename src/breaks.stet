@@ -1,6 +1,6 @@
 // Decides which rows go on each page. It knows nothing of the lesson, so that can't move a break.
 import ./notes { Notes }
-import ./page { Page, Strip, are_in_turn }
+import ./charts { Chart, Strip, are_in_turn }
 import ./ribbons { Ribbon }
 import ./routes
 import ./story { Book, Place }
@@ -10,12 +10,12 @@ pub type RowCount = Int where it >= 1, "has to be at least 1"
 // `curves_at` has each curve under its lower end.
 pub type Breaker {
   books: [Book],
-  chart: read Page,
+  chart: read Chart,
   notes: read Notes,
   curves_at: Map<Place, List<Ribbon>>,
 }
 
-pub fn Breaker.new(books: [Book], chart: Page, ribbons: [Ribbon], notes: Notes) -> Breaker {
+pub fn Breaker.new(books: [Book], chart: Chart, ribbons: [Ribbon], notes: Notes) -> Breaker {
   var curves_at = Map<Place, List<Ribbon>>()
   for curve in ribbons.filter(ribbon => not chart.is_level(ribbon)) {
     is_falling = chart.card(curve.from).top < chart.card(curve.to).top

@@ -10,7 +10,7 @@ fn handout_of(books: [Book]) -> Handout {
   row_of = rows.assign(books, found)
   curves = rows.curves(found, row_of)
   chart =
-    page.lay_out(books, row_of, routes.gaps_needed(books, curves), numbers.assign(books, curves))
+    charts.lay_out(books, row_of, routes.gaps_needed(books, curves), numbers.assign(books, curves))
   Handout { title: "", books, ribbons: found, lesson: Lesson {}, chart }
 }
 

@@ -7,7 +7,7 @@ import ./lanes { Gutter, Hop, Side, Thickness }
 import ./legend
 import ./lesson { Lesson }
 import ./lettering { Face }
-import ./page { Card, Column, Page, card_padding, holds_every_card, is_in_rows, panel_padding }
+import ./charts { Card, Chart, Column, card_padding, holds_every_card, is_in_rows, panel_padding }
 import ./ribbons { Ribbon, tag_at }
 import ./routes { Router, Span, height_at, span_of }
 import ./story { Book, Place }
@@ -24,7 +24,7 @@ pub data Handout {
   books: List<Book>,
   ribbons: List<Ribbon>,
   lesson: Lesson,
-  chart: Page,
+  chart: Chart,
 }
 
 // The order in which tags take the colors for curves.
@@ -41,7 +41,7 @@ data Strand {
 }
 
 // The picture's size, and where its parts go.
-data Sheet { width: Int, height: Int, chart_left: Int, chart_top: Int, legend_top: Int }
+data Picture { width: Int, height: Int, chart_left: Int, chart_top: Int, legend_top: Int }
 
 pub fn draw(handout: Handout) -> Text {
   proved require holds_every_card(handout.chart) and is_in_rows(handout.chart)
@@ -53,7 +53,7 @@ pub fn draw(handout: Handout) -> Text {
     handout.lesson.places.map(place => handout.chart.reading(place)),
     max(handout.chart.width, narrowest),
   )
-  Sheet { width, height, chart_left, chart_top, legend_top } = sheet_for(top, handout.chart)
+  Picture { width, height, chart_left, chart_top, legend_top } = picture_for(top, handout.chart)
   key = legend.draw(
     has_lesson: not handout.lesson.places.is_empty(),
     has_numbers: handout.chart.has_numbers(),
@@ -65,7 +65,7 @@ pub fn draw(handout: Handout) -> Text {
     <title>{handout.title}</title>
     <rect width="{width}" height="{height}" fill="#fff"/>
     <g class="header" transform="translate({margin} {margin})">
-    {top.parts}</g>
+    {top.shapes}</g>
     <g class="chart" transform="translate({chart_left} {chart_top})">
     {draw_chart(handout, handout.turns(), [])}</g>
     <g class="legend" transform="translate({margin} {legend_top})">
@@ -76,7 +76,7 @@ pub fn draw(handout: Handout) -> Text {
   svg.xml()
 }
 
-fn sheet_for(top: Header, chart: Page) -> Sheet {
+fn picture_for(top: Header, chart: Chart) -> Picture {
   proved require holds_every_card(chart) and top.width >= chart.width
 
   // However long the outline is, every card is in the picture, between the header and the legend.
@@ -94,7 +94,7 @@ fn sheet_for(top: Header, chart: Page) -> Sheet {
   chart_top = margin + top.height + name_height
   legend_top = chart_top + chart.height + 20
   height = legend_top + legend.height(chart.has_numbers(), has_stubs: false) + margin
-  Sheet { width, height, chart_left, chart_top, legend_top }
+  Picture { width, height, chart_left, chart_top, legend_top }
 }
 
 // The order of these layers is what puts a ribbon behind the books that it passes. Each column's
@@ -126,21 +126,28 @@ spec fn stay_apart(one: Strand, other: Strand) -> Bool {
   }
 }
 
-// It keeps to its lane, and is thin enough for it.
-spec fn fits_lane(strand: Strand, books: [Book], chart: Page, router: Router) -> Bool {
-  router.is_in_lane(chart, strand.ribbon, tag_at(books, strand.ribbon.from), strand.points)
+// It crosses each book where the router said, and is thin enough to fit there.
+spec fn fits_its_crossings(strand: Strand, books: [Book], chart: Chart, router: Router) -> Bool {
+  router.gave_crossings_to(chart, strand.ribbon, tag_at(books, strand.ribbon.from), strand.points)
     and strand.stroke.thickness <= if chart.is_level(strand.ribbon) { 20 } else { 14 }
 }
 
-proof fn lanes_are_apart(one: Strand, other: Strand, books: [Book], chart: Page, router: Router) {
+proof fn crossings_are_apart(
+  one: Strand,
+  other: Strand,
+  books: [Book],
+  chart: Chart,
+  router: Router,
+) {
   require holds_every_card(chart) and is_in_rows(chart)
-  require fits_lane(one, books, chart, router) and fits_lane(other, books, chart, router)
+  require fits_its_crossings(one, books, chart, router)
+    and fits_its_crossings(other, books, chart, router)
   require tag_at(books, one.ribbon.from) != tag_at(books, other.ribbon.from)
   claim stay_apart(one, other)
 
-  page.middles_are_clear(chart, one.ribbon.from, one.ribbon.to)
-  page.middles_are_clear(chart, other.ribbon.from, other.ribbon.to)
-  page.middles_are_clear(chart, one.ribbon.from, other.ribbon.from)
+  charts.middles_are_clear(chart, one.ribbon.from, one.ribbon.to)
+  charts.middles_are_clear(chart, other.ribbon.from, other.ribbon.to)
+  charts.middles_are_clear(chart, one.ribbon.from, other.ribbon.from)
 }
 
 // The lesson's curves are gold, so they don't take a turn.
@@ -189,7 +196,7 @@ fn Handout.strands(self, turns: Turns) -> List<Strand> {
 
   var strands = List<Strand>(), router = Router.new()
   for ribbon in @ribbons {
-    invariant every strand in strands { fits_lane(strand, @books, @chart, router) }
+    invariant every strand in strands { fits_its_crossings(strand, @books, @chart, router) }
 
     tag = story.episode(@books, ribbon.from).tag
     points = router.route(@chart, ribbon, tag)
@@ -219,7 +226,7 @@ fn Handout.strands(self, turns: Turns) -> List<Strand> {
       }
     }
   } by {
-    lanes_are_apart(one, other, @books, @chart, router)
+    crossings_are_apart(one, other, @books, @chart, router)
   }
 
   strands.sorted_by(strand => (not strand.is_level, strand.is_lesson))
@@ -232,7 +239,7 @@ fn Strand.hop(self, book: Int) -> Hop {
 }
 
 // Returns the gutter on each book's right, apart from the last's.
-fn gutters_of(chart: Page, strands: [Strand], page_stubs: [Stub]) -> List<Gutter> {
+fn gutters_of(chart: Chart, strands: [Strand], page_stubs: [Stub]) -> List<Gutter> {
   var hops = List.filled(chart.columns.size - 1, List<Hop>())
   for strand in strands {
     for book in strand.ribbon.from.book..strand.ribbon.to.book { hops[book].push(strand.hop(book)) }
@@ -335,7 +342,7 @@ fn draw_ribbon(points: [Point], stroke: Stroke) -> Html {
 }
 
 // Carries a ribbon over the panels' edges to its two cards. The extra pixel hides the seam.
-fn draw_ends(chart: Page, strand: Strand) -> Html {
+fn draw_ends(chart: Chart, strand: Strand) -> Html {
   Span { x1, y1, x2, y2 } = span_of(chart, strand.ribbon)
   path = "M{x1 + 1} {y1} H{x1 - panel_padding} M{x2 - 1} {y2} H{x2 + panel_padding}"
   """

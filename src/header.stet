@@ -6,8 +6,8 @@ import ./lettering { Face }
 const spacing = 12
 pub const two_line_banner = Face.book.line_height + Face.body.line_height + 3 * spacing
 
-// Its parts are stacked from the top. It only gets wider for a word that can't be wrapped.
-pub data Header { parts: List<Html> = [], width: Int, height: Size = 0 }
+// Its shapes are stacked from the top. It only gets wider for a word that can't be wrapped.
+pub data Header { shapes: List<Html> = [], width: Int, height: Size = 0 }
 
 // `topics` and `readings` are the lesson's. If there are no readings, there's no banner.
 pub fn draw(title: Str, subtitle: Str, topics: [Text], readings: [Text], width: Int) -> Header {
@@ -23,7 +23,7 @@ pub fn draw(title: Str, subtitle: Str, topics: [Text], readings: [Text], width: 
 
 fn Header.add_text(edit self, face: Face, text: Str, inset: Int) {
   for line in face.wrap(text, @width - 2 * inset) {
-    @parts.push(label(face, inset, @height, line))
+    @shapes.push(label(face, inset, @height, line))
     @width = max(@width, face.width(line) + 2 * inset)
     @height += face.line_height
   }
@@ -31,13 +31,13 @@ fn Header.add_text(edit self, face: Face, text: Str, inset: Int) {
 
 fn Header.add_banner(edit self, topics: [Text], readings: [Text]) {
   topic = if topics.is_empty() { "" } else { ": {topics.join(" · ")}" }
-  (top, first_part) = (@height, @parts.size)
+  (top, first_shape) = (@height, @shapes.size)
   @height += spacing
   @add_text(:book, "This week’s lesson{topic}", inset: spacing)
   @add_text(:body, readings.join(" · "), inset: spacing)
   @height += spacing
 
   // The frame's size is only known now, but it goes under the text.
-  @parts.insert(first_part, frame(:lesson, 0, top, @width, @height - top))
+  @shapes.insert(first_shape, frame(:lesson, 0, top, @width, @height - top))
   @height += spacing
 }

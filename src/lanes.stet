@@ -1,7 +1,7 @@
 // Takes curves across the gutter between two columns. Two that swept straight across could run
 // along each other, so where several pass one height, each tag goes up or down a lane of its own.
 import ./drawing { Point }
-import ./page { panel_padding }
+import ./charts { panel_padding }
 import ./stubs
 
 pub const thinnest = 3
@@ -18,7 +18,7 @@ pub data Hop { tag: Text?, from: Point, to: Point, is_level: Bool }
 pub data Side { edge: Int, has_stubs: Bool }
 
 // How far into the gutter curves keep straight, so as to miss any stubs.
-fn Side.margin(self) -> Int {
+fn Side.clearance(self) -> Int {
   if @has_stubs { stubs.overhang } else { panel_padding }
 }
 
@@ -138,7 +138,7 @@ fn Gutter.add_crowd(edit self, tracks: [Track], exits: Map<Int, Text?>, heights:
   }
 
   // Between stubs there's room for 17 of the thinnest. Any more are squeezed, and may overlap.
-  (left, right) = (@left.edge + @left.margin(), @right.edge - @right.margin())
+  (left, right) = (@left.edge + @left.clearance(), @right.edge - @right.clearance())
   pitch = max((right - left) / (count + 1), thinnest + white)
   width = min(pitch * (count - 1), right - left - 2 * thinnest)
   var thickness = min(pitch - white, thickest)
@@ -176,8 +176,8 @@ pub fn Gutter.waypoints(self, hop: Hop) -> List<Point> {
 
   // It may only bend between these.
   reach = @room_for(hop.tag).ceil_div(2)
-  start = Point { x: @left.edge + @left.margin() + reach, y: hop.from.y }
-  end = Point { x: @right.edge - @right.margin() - reach, y: hop.to.y }
+  start = Point { x: @left.edge + @left.clearance() + reach, y: hop.from.y }
+  end = Point { x: @right.edge - @right.clearance() - reach, y: hop.to.y }
   var points = List<Point>()
   if @lanes.get(hop.tag) is some(lane) {
     inward = if @dodges.get(start.y) is some(down) {

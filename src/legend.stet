@@ -22,26 +22,26 @@ pub fn draw(has_lesson: Bool, has_numbers: Bool, has_stubs: Bool) -> List<Html> 
   ]
   if has_lesson { entries.push((card(:lesson), "Lesson")) }
 
-  var parts = List<Html>(), left = 0
+  var shapes = List<Html>(), left = 0
   for (swatch, meaning) in entries {
-    parts.push(entry(swatch, meaning, left, 0))
+    shapes.push(entry(swatch, meaning, left, 0))
     left += swatch_width + Face.body.width(meaning) + 28
   }
 
   if has_numbers {
     sample = badge.draw(1, (swatch_width - badge.width(1)) / 2, 0)
     meaning = "Episodes that move are numbered. Cards with the same number are parallel."
-    parts.push(entry(sample, meaning, 0, line_height + line_gap))
+    shapes.push(entry(sample, meaning, 0, line_height + line_gap))
   }
 
   if has_stubs {
     start = Point { x: (swatch_width - stubs.length) / 2, y: 2 }
     sample = stubs.arrow(start, across: stubs.length, down: 14, color: drawing.curve_colors[0])
     meaning = "Goes to an earlier page (up) or a later one (down). See its number’s note."
-    parts.push(entry(sample, meaning, 0, height(has_numbers, has_stubs) - line_height))
+    shapes.push(entry(sample, meaning, 0, height(has_numbers, has_stubs) - line_height))
   }
 
-  parts
+  shapes
 }
 
 fn entry(swatch: Html, meaning: Str, left: Int, top: Int) -> Html {

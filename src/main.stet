@@ -4,14 +4,14 @@ import file_details
 import io
 import system
 import unix
-import ./booklet { Leaf }
+import ./booklet { Page }
 import ./breaks { RowCount }
 import ./columns
 import ./handout { Handout }
 import ./lesson { is_taught }
 import ./numbers { is_read_before }
 import ./outline
-import ./page { disagree, shows }
+import ./charts { disagree, shows }
 import ./paper { Paper, Sheet }
 import ./ribbons { Ribbon, are_parallel, is_called_for, tag_at }
 import ./routes
@@ -161,7 +161,7 @@ fn save(svg: Str, out: Path?) {
 
 // Saves talk.svg's pages as talk-1.svg, talk-2.svg and so on, clears away any old ones if it's
 // asked to, and prints what it did.
-fn save_pages(pages: [Leaf], out: cli.File, clear_old: Bool) {
+fn save_pages(pages: [Page], out: cli.File, clear_old: Bool) {
   claim before io.save_or_print(path, _) {
     path is some(named) and is_safe_for_page(named) returned true
   }
@@ -227,8 +227,8 @@ fn save_pages(pages: [Leaf], out: cli.File, clear_old: Bool) {
     fail Failure.unusable_file("{refused.join(", ")} {problem}, so choose another --out")
   }
 
-  for at, leaf in pages {
-    io.save_or_print(page_path(stem, at + 1), add => add(leaf.svg)) catch e {
+  for at, page in pages {
+    io.save_or_print(page_path(stem, at + 1), add => add(page.svg)) catch e {
       print_names(stem, pages[..at], removed: [])
       fail Failure.write_failed("{e}")
     }
@@ -280,9 +280,9 @@ fn remove_leftovers(stem: system.Setting, last_page: Int, edit removed: List<Int
   }
 }
 
-fn print_names(stem: system.Setting, pages: [Leaf], removed: [Int]) {
-  for at, leaf in pages {
-    Console.print(page_name(stem, at + 1) + if leaf.has_lesson { " (lesson)" } else { "" })
+fn print_names(stem: system.Setting, pages: [Page], removed: [Int]) {
+  for at, page in pages {
+    Console.print(page_name(stem, at + 1) + if page.has_lesson { " (lesson)" } else { "" })
   }
 
   for number in removed.sorted() { Console.print("removed {page_name(stem, number)}") }
@@ -417,7 +417,7 @@ fn compose(typed: outline.Outline, options: Options) -> Handout {
     books,
     ribbons: found,
     lesson: highlighted,
-    chart: page.lay_out(books, row_of, routes.gaps_needed(books, curves), numbered),
+    chart: charts.lay_out(books, row_of, routes.gaps_needed(books, curves), numbered),
   }
 }
 

@@ -3,7 +3,7 @@ import markup
 import ./badge
 import ./drawing { label }
 import ./lettering { Face }
-import ./page { Page, Strip }
+import ./charts { Chart, Strip }
 import ./story { Place }
 
 const badge_gap = 8
@@ -15,15 +15,15 @@ data Citation { place: Place, page_number: Int }
 data Note { number: Int, citations: List<Citation> }
 
 // A page's notes, stacked from the top.
-pub data Drawn { parts: List<Html> = [], height: Size = 0 }
+pub data Drawn { shapes: List<Html> = [], height: Size = 0 }
 
 // Makes the notes for any page of one chart.
 pub type Notes {
-  pub readonly chart: read Page,
+  pub readonly chart: read Chart,
   cards_with: Map<Int?, List<Place>>,  // by their number
   indent: Int,
   reading_width: Int,  // the most that a line has for one reading, without its page
-  page_width: Int,
+  page_number_width: Int,
 }
   claim @chart.is_sound()
   claim every number: Int, place: Place {
@@ -33,7 +33,7 @@ pub type Notes {
 
 // A note's height decides the page breaks, so it can't depend on them. So every reading gets room
 // for the highest page number that there could be.
-pub fn Notes.new(chart: Page, width: Int) -> Notes {
+pub fn Notes.new(chart: Chart, width: Int) -> Notes {
   proved require chart.is_sound()
   claim result.chart == chart
 
@@ -41,8 +41,14 @@ pub fn Notes.new(chart: Page, width: Int) -> Notes {
   cards_with =
     chart.places_on(Strip { first: 0, end: row_count }).group_by(place => chart.card(place).number)
   indent = badge.width(cards_with.size) + badge_gap
-  page_width = Face.body.width(" (p. {row_count}) · ")
-  Notes { chart, cards_with, indent, reading_width: width - indent - page_width, page_width }
+  page_number_width = Face.body.width(" (p. {row_count}) · ")
+  Notes {
+    chart,
+    cards_with,
+    indent,
+    reading_width: width - indent - page_number_width,
+    page_number_width,
+  }
 }
 
 fn Notes.citations(self, number: Int, strips: [Strip], strip: Strip) -> List<Citation> {
@@ -61,7 +67,7 @@ fn Notes.citations(self, number: Int, strips: [Strip], strip: Strip) -> List<Cit
     .map(place => Citation { place, page_number: @chart.page_number(strips, place) })
 }
 
-spec fn is_right(citation: Citation, chart: Page, strips: [Strip]) -> Bool {
+spec fn is_right(citation: Citation, chart: Chart, strips: [Strip]) -> Bool {
   strips.get(citation.page_number - 1) is some(strip) and chart.shows_on(strip, citation.place)
 }
 
@@ -125,7 +131,9 @@ pub fn Notes.draw(self, strips: [Strip], at: Size) -> Drawn {
       label(:body, @indent, drawn.height + line * Face.body.line_height, lines[line])
     })
 
-    drawn.parts.push("<g class=\"note\">\n{badge.draw(note.number, 0, drawn.height)}{labels}</g>\n")
+    drawn.shapes.push(
+      "<g class=\"note\">\n{badge.draw(note.number, 0, drawn.height)}{labels}</g>\n"
+    )
     drawn.height += height_of(lines)
   }
 
@@ -150,7 +158,7 @@ fn Notes.lines(self, citations: [Citation]) -> List<Text> {
 
     separator = if at < citations.size - 1 { " ·" } else { "" }
     lines[lines.size - 1].add(" (p. {citation.page_number}){separator}")
-    used += @page_width
+    used += @page_number_width
   }
 
   lines

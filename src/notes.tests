@@ -3,7 +3,7 @@ import ./story { Book, Episode }
 // The lines of a note that names an episode of Mark for each reference, all on page 2.
 fn lines_for(references: [Str], width: Int) -> List<Text> {
   book = Book { name: "Mark", episodes: references.map(reference => Episode { reference }) }
-  chart = page.lay_out([book], [List.filled_by(references.size, row => row)], 0, Map())
+  chart = charts.lay_out([book], [List.filled_by(references.size, row => row)], 0, Map())
   places = chart.places_on(Strip { first: 0, end: references.size })
   Notes.new(chart, width).lines(places.map(place => Citation { place, page_number: 2 }))
 }

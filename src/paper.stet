@@ -1,4 +1,4 @@
-// Fits a picture on a sheet of paper. Paper is measured in tenths of a millimeter.
+// Fits a page's contents on a sheet of paper. Paper is measured in tenths of a millimeter.
 import markup
 import ./drawing { ink }
 import ./handout { narrowest }
@@ -21,20 +21,20 @@ fn Sheet.height(self) -> Int {
   if @is_landscape { @paper.short_side } else { @paper.long_side }
 }
 
-// The whole sheet in a picture's pixels, and where the picture's corner is on it.
+// The whole sheet in the contents' pixels, and where their corner is on it.
 data View { width: Int, height: Int, left: Int, top: Int }
 
-// How many pixels wide the sheet is when a picture this wide fills it from margin to margin.
+// How many pixels wide the sheet is when contents this wide fill it from margin to margin.
 fn Sheet.filled_width(self, width: Size) -> Int {
   (width * @width()).ceil_div(@width() - 2 * margin)
 }
 
-// How tall a picture can be, and still fill the width.
+// How tall the contents can be, and still fill the width.
 pub fn Sheet.room(self, width: Size) -> Int {
   @filled_width(width) * (@height() - 2 * margin) / @width()
 }
 
-// A picture fills the width, unless it has to be shrunk to fit the height.
+// The contents fill the width, unless they have to be shrunk to fit the height.
 fn Sheet.view(self, width: Size, height: Size) -> View {
   proved require width >= narrowest
 
@@ -69,7 +69,7 @@ table page_rule(paper: Paper, is_landscape: Bool) -> Html {
 // If the browser adds margins anyway, the SVG shrinks, and doesn't spill onto a second sheet.
 const fill_rule: Html = `<style>@media print { :root { width: 100%; height: 100% } }</style>`
 
-pub fn Sheet.draw(self, title: Str, width: Size, height: Size, picture: Html) -> Text {
+pub fn Sheet.draw(self, title: Str, width: Size, height: Size, contents: Html) -> Text {
   proved require width >= narrowest
 
   view = @view(width, height)
@@ -81,7 +81,7 @@ pub fn Sheet.draw(self, title: Str, width: Size, height: Size, picture: Html) ->
     {fill_rule}
     <rect width="{view.width}" height="{view.height}" fill="#fff"/>
     <g class="page" transform="translate({view.left} {view.top})">
-    {picture}</g>
+    {contents}</g>
     </svg>
 
     """

@@ -1,6 +1,6 @@
 type Pixels = Int where 560 <= it <= 1_000_000
 
-test "a picture of any shape is 11 mm from each edge" (
+test "contents of any shape are 11 mm from each edge" (
   sheet: Sheet,
   width: Pixels,
   height: Pixels,

@@ -1,7 +1,7 @@
 // Cuts one page's part out of the whole handout.
 import ./handout { Handout }
 import ./lesson { Lesson }
-import ./page { Page, Strip, is_cut_from }
+import ./charts { Chart, Strip, is_cut_from }
 import ./ribbons { Ribbon }
 import ./routes
 import ./story { Book, Place }
@@ -37,12 +37,12 @@ pub fn cut(whole: Handout, strip: Strip) -> Part {
   }
 }
 
-fn on_page(chart: Page, strip: Strip, place: Place) -> Place {
+fn on_page(chart: Chart, strip: Strip, place: Place) -> Place {
   Place { ..place, index: place.index - chart.cards_above(place.book, strip.first) }
 }
 
 // A doublet's curves share a stub if they leave the same side of a card and point the same way.
-fn stubs_on(chart: Page, strip: Strip, ribbons: [Ribbon]) -> List<Stub> {
+fn stubs_on(chart: Chart, strip: Strip, ribbons: [Ribbon]) -> List<Stub> {
   var found = Set<Stub>()
   for ribbon in ribbons {
     is_on_right = chart.is_on(strip, ribbon.from)

@@ -1,13 +1,13 @@
 // Works out the points that a ribbon goes through, on its way from one card to another.
 import ./drawing { Point }
-import ./page { Card, Column, Page, holds_every_card, misses_every_card, panel_padding }
+import ./charts { Card, Chart, Column, holds_every_card, misses_every_card, panel_padding }
 import ./ribbons { Ribbon }
 import ./story { Book }
 
 // Where a ribbon leaves one column's panel, and where it enters the other's.
 pub data Span { x1: Int, y1: Int, x2: Int, y2: Int }
 
-pub fn span_of(chart: Page, ribbon: Ribbon) -> Span {
+pub fn span_of(chart: Chart, ribbon: Ribbon) -> Span {
   (from, to) = (chart.card(ribbon.from), chart.card(ribbon.to))
   Span {
     x1: chart.columns[ribbon.from.book].right(),
@@ -30,7 +30,7 @@ spec fn crosses_clear(before: Point, after: Point, column: Column) -> Bool {
 }
 
 // The points cross each of these books in that way.
-spec fn passes_clear(points: [Point], chart: Page, first: Int, end: Int) -> Bool {
+spec fn passes_clear(points: [Point], chart: Chart, first: Int, end: Int) -> Bool {
   every book in first..end {
     at = 1 + 2 * (book - first)
     at + 1 < points.size
@@ -44,7 +44,7 @@ pub spec fn height_at(points: [Point], ribbon: Ribbon, book: Int, side: Int) -> 
   points.get(1 + 2 * (book - ribbon.from.book - 1) + side)?.y else 0
 }
 
-// A page needs a gap for each tag that curves past one book.
+// A chart needs a gap for each tag that curves past one book.
 pub fn gaps_needed(books: [Book], curves: [Ribbon]) -> Size {
   var passing = List.filled(books.size, Set<Text?>())
   for curve in curves {
@@ -74,9 +74,9 @@ spec fn Router.gave_gap_to(self, tag: Text?, edge: Int, y: Int, gaps: [Int]) -> 
 }
 
 // A level ribbon passes each book at its own cards' height, and a curve through its tag's gaps.
-pub spec fn Router.is_in_lane(
+pub spec fn Router.gave_crossings_to(
   self,
-  chart: Page,
+  chart: Chart,
   ribbon: Ribbon,
   tag: Text?,
   points: [Point],
@@ -98,10 +98,10 @@ pub spec fn Router.is_in_lane(
 // Returns the ribbon's start, a point on each side of each book that it passes, and its end.
 // If it crossed an edge beside a card, it could run into the end of that card's own ribbon, and so
 // seem to join the card.
-pub fn Router.route(edit self, chart: Page, ribbon: Ribbon, tag: Text?) -> List<Point> {
+pub fn Router.route(edit self, chart: Chart, ribbon: Ribbon, tag: Text?) -> List<Point> {
   proved require holds_every_card(chart)
   claim passes_clear(result, chart, ribbon.from.book + 1, ribbon.to.book)
-  claim @is_in_lane(chart, ribbon, tag, result) and @keeps_gaps_of(old self)
+  claim @gave_crossings_to(chart, ribbon, tag, result) and @keeps_gaps_of(old self)
 
   // It starts beside one of the ribbon's own cards, and ends beside the other.
   spec from = chart.columns[ribbon.from.book]
@@ -133,7 +133,7 @@ fn Router.crossing(edit self, span: Span, tag: Text?, column: Column, gaps: [Int
   Span { x1, y1, x2, y2 } = span
   var y = y1 + (y2 - y1) * (column.left + column.width / 2 - x1) / (x2 - x1)
   if y1 != y2 {
-    nearest = gaps.find_min_by(gap => (gap - y).abs()) else panic("every page has a gap")
+    nearest = gaps.find_min_by(gap => (gap - y).abs()) else panic("every chart has a gap")
     y = gaps[@take_gap(tag, column.left, nearest, gaps.size)]
   } else if column.cards.any(card => card.top <= y <= card.top + card.height) {
     panic("a book has no card where a level ribbon passes it")
@@ -148,7 +148,7 @@ fn Router.take_gap(edit self, tag: Text?, edge: Int, wanted: Int, count: Int) ->
 
   if @gap_of.get((edge, tag)) is some(gap) { return gap }
 
-  gap = @nearest_free(edge, wanted, count) else panic("a page has the gaps that its curves need")
+  gap = @nearest_free(edge, wanted, count) else panic("a chart has the gaps that its curves need")
   @gap_of[(edge, tag)] = gap
   @taken.add((edge, gap))
   gap

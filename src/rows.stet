@@ -25,10 +25,10 @@ pub fn assign(books: [Book], ribbons: [Ribbon]) -> List<List<Int>> {
   var bands = Bands.new(books)
   for book in 1..books.size {
     arriving = ribbons.filter(ribbon => ribbon.to.book == book)
-    level_book(edit bands, arriving, stack(books[..book], bands))
+    level_book(edit bands, arriving, assign_bands(books[..book], bands))
   }
 
-  stack(books, bands)
+  assign_bands(books, bands)
 }
 
 // Returns the ribbons whose ends are in different rows.
@@ -92,7 +92,7 @@ fn level_book(edit bands: Bands, arriving: [Ribbon], rows: [List<Int>]) {
 
 // Fills rows from the top. A book only ever adds its next episode, so it keeps its order whatever
 // the bands are.
-fn stack(books: [Book], bands: Bands) -> List<List<Int>> {
+fn assign_bands(books: [Book], bands: Bands) -> List<List<Int>> {
   claim keeps_order(books, result)
 
   var rows = List.filled(books.size, List<Int>()), row = 0

@@ -1,5 +1,5 @@
 // Cuts a chart into strips of whole rows, one for each printed page.
-part of page
+part of charts
 
 // The rows from `first` up to, but not including, `end`.
 pub data Strip { first: Size, end: Size }
@@ -13,23 +13,23 @@ pub spec fn are_in_turn(strips: [Strip], end: Int) -> Bool {
   }
 }
 
-pub spec fn Page.ends_above(self, row: Int) -> Bool {
+pub spec fn Chart.ends_above(self, row: Int) -> Bool {
   0 <= row < @gaps.size and every column in @columns {
     every card in column.cards { card.top < @gaps[row] }
   }
 }
 
-pub spec fn Page.is_sound(self) -> Bool {
+pub spec fn Chart.is_sound(self) -> Bool {
   holds_every_card(self) and is_in_rows(self) and @gaps.size > 0
 }
 
-pub spec fn Page.is_split_into(self, strips: [Strip]) -> Bool {
+pub spec fn Chart.is_split_into(self, strips: [Strip]) -> Bool {
   end = strips.last()?.end else 0
   are_in_turn(strips, end) and @ends_above(end)
 }
 
 // The card is in the chart, and in one of the strip's rows.
-pub spec fn Page.shows_on(self, strip: Strip, place: Place) -> Bool {
+pub spec fn Chart.shows_on(self, strip: Strip, place: Place) -> Bool {
   @has_card(place)
     and strip.first < @gaps.size
     and strip.end < @gaps.size
@@ -37,23 +37,23 @@ pub spec fn Page.shows_on(self, strip: Strip, place: Place) -> Bool {
 }
 
 // Any rows below these are empty.
-pub fn Page.rows_with_cards(self) -> Size {
+pub fn Chart.rows_with_cards(self) -> Size {
   claim if @is_sound() { @ends_above(result) }
 
   lowest = @columns.filter_map(column => column.cards.last()?.top).max() else return 0
   @gaps.partition_point(gap => gap < lowest)
 }
 
-pub fn Page.is_on(self, strip: Strip, place: Place) -> Bool {
+pub fn Chart.is_on(self, strip: Strip, place: Place) -> Bool {
   @gaps[strip.first] < @card(place).top < @gaps[strip.end]
 }
 
-pub fn Page.is_whole_on(self, strip: Strip, ribbon: Ribbon) -> Bool {
+pub fn Chart.is_whole_on(self, strip: Strip, ribbon: Ribbon) -> Bool {
   @is_on(strip, ribbon.from) and @is_on(strip, ribbon.to)
 }
 
 // How many of a book's cards are above a row.
-pub fn Page.cards_above(self, book: Size, row: Size) -> Size {
+pub fn Chart.cards_above(self, book: Size, row: Size) -> Size {
   claim result <= @columns[book].cards.size
   claim if @is_sound() and row < @gaps.size {
     every index, card in @columns[book].cards { (index < result) == (card.top < @gaps[row]) }
@@ -62,7 +62,7 @@ pub fn Page.cards_above(self, book: Size, row: Size) -> Size {
   @columns[book].cards.partition_point(card => card.top < @gaps[row])
 }
 
-pub fn Page.places_on(self, strip: Strip) -> List<Place> {
+pub fn Chart.places_on(self, strip: Strip) -> List<Place> {
   claim if @is_sound() and strip.first <= strip.end < @gaps.size {
     every place: Place { result.has(place) == @shows_on(strip, place) }
   }
@@ -78,7 +78,7 @@ pub fn Page.places_on(self, strip: Strip) -> List<Place> {
 }
 
 // Which of the strips has this card, counting from 1.
-pub fn Page.page_number(self, strips: [Strip], place: Place) -> Size {
+pub fn Chart.page_number(self, strips: [Strip], place: Place) -> Size {
   // Every card is on that page, and on no other.
   claim if @is_sound() and @is_split_into(strips) and @has_card(place) {
     1 <= result <= strips.size
@@ -89,7 +89,7 @@ pub fn Page.page_number(self, strips: [Strip], place: Place) -> Size {
 }
 
 // The height of the chart that `cut` returns.
-pub fn Page.cut_height(self, strip: Strip, least_gaps: Size) -> Int {
+pub fn Chart.cut_height(self, strip: Strip, least_gaps: Size) -> Int {
   empty_rows = max(least_gaps - (strip.end - strip.first + 1), 0)
   @gaps[strip.end] - @gaps[strip.first] + empty_rows * (least_row_height + row_gap)
 }
@@ -119,7 +119,7 @@ spec fn is_column_of(kept: Column, column: Column, top: Int, bottom: Int) -> Boo
 }
 
 // `part` has every column, each with just its cards in the strip's rows, once and in order.
-pub spec fn is_cut_from(part: Page, whole: Page, strip: Strip) -> Bool {
+pub spec fn is_cut_from(part: Chart, whole: Chart, strip: Strip) -> Bool {
   strip.first < strip.end < whole.gaps.size
     and part.columns.size == whole.columns.size
     and every book, column in whole.columns {
@@ -129,7 +129,7 @@ pub spec fn is_cut_from(part: Page, whole: Page, strip: Strip) -> Bool {
 
 // Returns a chart of just these rows. If there would be fewer than `least_gaps` gaps, empty rows
 // are added at the bottom.
-pub fn Page.cut(self, strip: Strip, least_gaps: Size) -> Page {
+pub fn Chart.cut(self, strip: Strip, least_gaps: Size) -> Chart {
   proved require @is_sound() and strip.first < strip.end < @gaps.size
   claim result.is_sound() and result.gaps.size >= least_gaps
   claim is_cut_from(result, self, strip)
@@ -151,7 +151,7 @@ pub fn Page.cut(self, strip: Strip, least_gaps: Size) -> Page {
     columns.push(column)
   }
 
-  Page { columns, gaps, width: @width, height }
+  Chart { columns, gaps, width: @width, height }
 }
 
 // `moved` starts with the strip's gaps, moved up so that its first row is at the top.
@@ -180,7 +180,7 @@ spec fn fill_rows(cards: [Card], gaps: [Int]) -> Bool {
   every card in cards { fills_a_row(card, gaps) }
 }
 
-fn Page.cut_column(self, book: Size, strip: Strip) -> Column {
+fn Chart.cut_column(self, book: Size, strip: Strip) -> Column {
   proved require @is_sound() and strip.first < strip.end < @gaps.size and book < @columns.size
   claim is_column_of(result, @columns[book], @gaps[strip.first], @gaps[strip.end])
   claim are_apart(result.cards)

@@ -1,7 +1,7 @@
 // A stub is what a page shows of a curve whose other end is on another page.
 import markup
 import ./drawing { Point, ink }
-import ./page { Page, panel_padding }
+import ./charts { Chart, panel_padding }
 import ./story { Place }
 
 pub const length = 26  // from the card's side
@@ -17,7 +17,7 @@ pub const overhang = length - panel_padding + 1
 pub data Stub { place: Place, is_on_right: Bool, is_up: Bool }
 
 // It stops short of its card's top and bottom, and so of any curve in the gap there.
-pub fn Stub.draw(self, chart: Page, color: Str) -> Html {
+pub fn Stub.draw(self, chart: Chart, color: Str) -> Html {
   (column, card) = (chart.columns[@place.book], chart.card(@place))
   side = if @is_on_right { column.right() - panel_padding } else { column.left + panel_padding }
   reach = min(card.height / 2 - 4, longest_reach)
@@ -52,7 +52,7 @@ pub fn arrow(start: Point, across: Int, down: Int, color: Str) -> Html {
 }
 
 // The x of each panel's edge that has a stub.
-pub fn edges(chart: Page, stubs: [Stub]) -> Set<Int> {
+pub fn edges(chart: Chart, stubs: [Stub]) -> Set<Int> {
   Set.of(stubs.map(stub => {
     column = chart.columns[stub.place.book]
     if stub.is_on_right { column.right() } else { column.left }

@@ -1,4 +1,5 @@
-// Works out where each column and card goes, in pixels. Tops are measured from the first row.
+// The chart is the columns and their cards. This works out where each goes, in pixels. Tops are
+// measured from the first row.
 part strips
 
 import ./badge
@@ -14,7 +15,7 @@ const usual_text_width = 160
 const badge_gap = 8  // the least space between a reference and its badge
 const row_gap = 8
 const least_row_height = Face.reference.line_height + 2 * card_padding  // a card with no title
-const gutter = 120
+const gutter_width = 120
 
 // Even an empty row is this tall, or the curves in the gaps above and below it would touch.
 type RowHeight = Int where it >= least_row_height
@@ -31,7 +32,7 @@ pub data Card {
 pub data Column { name: Text, left: Int, width: Int, cards: List<Card> }
 
 // `gaps` are where a curve may pass: above each row, and below the last.
-pub data Page { columns: List<Column>, gaps: List<Int>, width: Int, height: Int }
+pub data Chart { columns: List<Column>, gaps: List<Int>, width: Int, height: Int }
 
 // Where a ribbon meets the card.
 pub fn Card.middle(self) -> Int {
@@ -42,26 +43,26 @@ pub fn Card.middle(self) -> Int {
 
 pub fn Column.right(self) -> Int { @left + @width }
 
-pub fn Page.card(self, place: Place) -> read Card { @columns[place.book].cards[place.index] }
+pub fn Chart.card(self, place: Place) -> read Card { @columns[place.book].cards[place.index] }
 
 // As in "Mark 4:35-41".
-pub fn Page.reading(self, place: Place) -> Text {
+pub fn Chart.reading(self, place: Place) -> Text {
   "{@columns[place.book].name} {@card(place).reference}"
 }
 
-pub spec fn Page.has_card(self, place: Place) -> Bool {
+pub spec fn Chart.has_card(self, place: Place) -> Bool {
   place.book < @columns.size and place.index < @columns[place.book].cards.size
 }
 
-pub spec fn Page.number_at(self, place: Place) -> Int? {
+pub spec fn Chart.number_at(self, place: Place) -> Int? {
   if @has_card(place) { @columns[place.book].cards[place.index].number } else { none }
 }
 
-pub fn Page.has_numbers(self) -> Bool {
+pub fn Chart.has_numbers(self) -> Bool {
   @columns.any(column => column.cards.any(card => card.number is not none))
 }
 
-pub fn Page.is_level(self, ribbon: Ribbon) -> Bool {
+pub fn Chart.is_level(self, ribbon: Ribbon) -> Bool {
   @card(ribbon.from).top == @card(ribbon.to).top
 }
 
@@ -109,13 +110,13 @@ pub spec fn misses_every_card(y: Int, cards: [Card]) -> Bool {
   every card in cards { y < card.top or card.top + card.height < y }
 }
 
-// No column or card covers another, or sticks out of the page, and no card is in a gap.
-pub spec fn holds_every_card(page: Page) -> Bool {
-  are_side_by_side(page.columns) and every column in page.columns {
-    column.left + column.width <= page.width
-      and lie_within(column.cards, page.height)
+// No column or card covers another, or sticks out of the chart, and no card is in a gap.
+pub spec fn holds_every_card(chart: Chart) -> Bool {
+  are_side_by_side(chart.columns) and every column in chart.columns {
+    column.left + column.width <= chart.width
+      and lie_within(column.cards, chart.height)
       and are_apart(column.cards)
-      and every gap in page.gaps { misses_every_card(gap, column.cards) }
+      and every gap in chart.gaps { misses_every_card(gap, column.cards) }
   }
 }
 
@@ -136,20 +137,20 @@ spec fn are_a_row_apart(gaps: [Int]) -> Bool {
 }
 
 // There's room for a card between any two gaps, and each card reaches from one gap to the next.
-pub spec fn is_in_rows(page: Page) -> Bool {
-  are_a_row_apart(page.gaps) and every column in page.columns {
-    every card in column.cards { fills_a_row(card, page.gaps) }
+pub spec fn is_in_rows(chart: Chart) -> Bool {
+  are_a_row_apart(chart.gaps) and every column in chart.columns {
+    every card in column.cards { fills_a_row(card, chart.gaps) }
   }
 }
 
 // A card's middle is half a row from any gap, and a whole row from that of a card in another row.
-pub proof fn middles_are_clear(page: Page, one: Place, other: Place) {
-  require is_in_rows(page) and page.has_card(one) and page.has_card(other)
+pub proof fn middles_are_clear(chart: Chart, one: Place, other: Place) {
+  require is_in_rows(chart) and chart.has_card(one) and chart.has_card(other)
 
-  spec card = page.card(one)
-  spec other_card = page.card(other)
+  spec card = chart.card(one)
+  spec other_card = chart.card(other)
   spec pitch = least_row_height + row_gap
-  claim every gap in page.gaps { (card.middle() - gap).abs() >= pitch / 2 }
+  claim every gap in chart.gaps { (card.middle() - gap).abs() >= pitch / 2 }
   claim if card.top == other_card.top {
     card.height == other_card.height
   } else {
@@ -171,7 +172,7 @@ pub spec fn disagree(books: [Book], first: Ribbon, second: Ribbon) -> Bool {
 
 // `rows[book][index]` is the row that an episode goes in. Cards in one row have the same height.
 // If there would be fewer than `least_gaps` gaps, empty rows are added at the bottom.
-pub fn lay_out(books: [Book], rows: [List<Int>], least_gaps: Size, numbers: Numbers) -> Page {
+pub fn lay_out(books: [Book], rows: [List<Int>], least_gaps: Size, numbers: Numbers) -> Chart {
   proved require keeps_order(books, rows)
   claim shows(result.columns, books)
   claim result.is_sound()
@@ -203,14 +204,14 @@ pub fn lay_out(books: [Book], rows: [List<Int>], least_gaps: Size, numbers: Numb
       }
     }
 
-    left = if columns.last() is some(previous) { previous.right() + gutter } else { 0 }
+    left = if columns.last() is some(previous) { previous.right() + gutter_width } else { 0 }
     width = text_widths[at] + 2 * (card_padding + panel_padding)
     cards = cards_of(book.episodes, rows[at], tops, text_widths[at], numbers)
     columns.push(Column { name: book.name, left, width, cards })
   }
 
   width = if columns.last() is some(last) { last.right() } else { 0 }
-  Page { columns, gaps, width, height: tops[tops.size - 1] }
+  Chart { columns, gaps, width, height: tops[tops.size - 1] }
 }
 
 // A column grows to fit whatever can't be wrapped, so that nothing is cut short or covered.
