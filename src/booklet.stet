@@ -1,13 +1,14 @@
 // Draws the handout on pages, each of which can be handed out alone.
 import markup
 import ./breaks { Breaker, RowCount }
-import ./handout { Handout, Turns, name_height, narrowest }
+import ./handout { Handout, name_height, narrowest }
 import ./header
 import ./legend
 import ./notes { Notes }
 import ./charts { Strip, is_cut_from }
 import ./paper { Sheet }
 import ./parts
+import ./strands { Turns, turns_of }
 
 const chart_gap = 20  // between the columns and what's under them
 const notes_gap = 12  // between the notes and the legend
@@ -63,7 +64,7 @@ pub fn draw(whole: Handout, sheet: Sheet, most_rows: RowCount?) -> List<Page> {
     width,
     strips,
     notes: all_notes,
-    turns: whole.turns(),
+    turns: turns_of(whole),
     has_numbers,
   }
 
