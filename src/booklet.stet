@@ -1,11 +1,13 @@
 // Draws the handout on pages, each of which can be handed out alone.
 import markup
 import ./breaks { Breaker, RowCount }
-import ./handout { Handout, name_height, narrowest }
+import ./chart_drawing
+import ./charts { Strip, is_cut_from, name_height }
+import ./drawing { narrowest }
+import ./handout { Handout }
 import ./header
 import ./legend
 import ./notes { Notes }
-import ./charts { Strip, is_cut_from }
 import ./paper { Sheet }
 import ./parts
 import ./strands { Turns, turns_of }
@@ -74,7 +76,7 @@ pub fn draw(whole: Handout, sheet: Sheet, most_rows: RowCount?) -> List<Page> {
 fn Booklet.draw_page(self, at: Size) -> Page {
   proved require @whole.chart.is_sound() and @whole.chart.is_split_into(@strips)
   proved require @notes.chart == @whole.chart and at < @strips.size and @width >= narrowest
-  claim before handout.draw_chart(drawn, _, _) {
+  claim before chart_drawing.draw(drawn, _, _) {
     is_cut_from(drawn.chart, @whole.chart, @strips[at])
   }
 
@@ -98,7 +100,7 @@ fn Booklet.draw_page(self, at: Size) -> Page {
     <g class="header">
     {top.shapes}</g>
     <g class="chart" transform="translate({(top.width - chart.width) / 2} {chart_top})">
-    {handout.draw_chart(part.handout, @turns, part.stubs)}</g>
+    {chart_drawing.draw(part.handout, @turns, part.stubs)}</g>
     <g class="notes" transform="translate(0 {notes_top})">
     {under.shapes}</g>
     <g class="legend" transform="translate(0 {legend_top})">

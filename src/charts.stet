@@ -11,6 +11,7 @@ import ./story { Book, Episode, Place }
 
 pub const card_padding = 7    // between a card's edge and its text
 pub const panel_padding = 10  // between a column's edge and its cards
+pub const name_height = 42    // the part of a column that's above its first row
 const usual_text_width = 160
 const badge_gap = 8  // the least space between a reference and its badge
 const row_gap = 8

@@ -1,6 +1,8 @@
-// The shapes and colors that the handout's parts share.
+// The sizes, shapes and colors that the handout's parts share.
 import markup
 import ./lettering { Face }
+
+pub const narrowest = 560  // leaves room for the header and the legend when there are few books
 
 pub const ink = "#22282f"
 pub const lesson_color = "#f2b705"

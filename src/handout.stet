@@ -1,24 +1,8 @@
-// Draws the handout as SVG.
-import markup
-import ./badge
-import ./drawing { CardStyle, Point, Stroke, curve, frame, ink, label }
-import ./gutters { course_of, gutters_of }
-import ./header { Header }
-import ./legend
+// The handout before it's drawn: its books in their columns, their ribbons, and the lesson.
+import ./charts { Chart }
 import ./lesson { Lesson }
-import ./lettering { Face }
-import ./charts { Card, Chart, Column, card_padding, holds_every_card, is_in_rows, panel_padding }
 import ./ribbons { Ribbon }
-import ./routes { Span, span_of }
-import ./story { Book, Place }
-import ./strands { Strand, Turns, curve_color, strands_of, turns_of }
-import ./stubs { Stub }
-import ./thinning { thinned }
-
-const margin = 32
-pub const name_height = 42  // the part of a column that's above its first row
-const badge_drop = 5        // puts a badge beside its card's reference, and above the title
-pub const narrowest = 560   // leaves room for the header and the legend when there are few books
+import ./story { Book }
 
 // `books` and the chart's columns are in the same order.
 pub data Handout {
@@ -27,150 +11,4 @@ pub data Handout {
   ribbons: List<Ribbon>,
   lesson: Lesson,
   chart: Chart,
-}
-
-// The picture's size, and where its parts go.
-data Picture { width: Int, height: Int, chart_left: Int, chart_top: Int, legend_top: Int }
-
-pub fn draw(handout: Handout) -> Text {
-  proved require holds_every_card(handout.chart) and is_in_rows(handout.chart)
-
-  top = header.draw(
-    handout.title,
-    "",
-    handout.lesson.titles,
-    handout.lesson.places.map(place => handout.chart.reading(place)),
-    max(handout.chart.width, narrowest),
-  )
-  Picture { width, height, chart_left, chart_top, legend_top } = picture_for(top, handout.chart)
-  key = legend.draw(
-    has_lesson: not handout.lesson.places.is_empty(),
-    has_numbers: handout.chart.has_numbers(),
-    has_stubs: false,
-  )
-
-  svg: Html = """
-    <svg xmlns="http://www.w3.org/2000/svg" viewBox="0 0 {width} {height}" font-family="Arial, Helvetica, 'Liberation Sans', sans-serif" fill="{ink}">
-    <title>{handout.title}</title>
-    <rect width="{width}" height="{height}" fill="#fff"/>
-    <g class="header" transform="translate({margin} {margin})">
-    {top.shapes}</g>
-    <g class="chart" transform="translate({chart_left} {chart_top})">
-    {draw_chart(handout, turns_of(handout), [])}</g>
-    <g class="legend" transform="translate({margin} {legend_top})">
-    {key}</g>
-    </svg>
-
-    """
-  svg.xml()
-}
-
-fn picture_for(top: Header, chart: Chart) -> Picture {
-  proved require holds_every_card(chart) and top.width >= chart.width
-
-  // However long the outline is, every card is in the picture, between the header and the legend.
-  claim every column in chart.columns {
-    left = result.chart_left + column.left
-    0 < left and left + column.width < result.width and every card in column.cards {
-      card_top = result.chart_top + card.top
-      0 < margin + top.height < card_top
-        and card_top + card.height < result.legend_top < result.height
-    }
-  }
-
-  width = top.width + 2 * margin
-  chart_left = (width - chart.width) / 2
-  chart_top = margin + top.height + name_height
-  legend_top = chart_top + chart.height + 20
-  height = legend_top + legend.height(chart.has_numbers(), has_stubs: false) + margin
-  Picture { width, height, chart_left, chart_top, legend_top }
-}
-
-// The order of these layers is what puts a ribbon behind the books that it passes. Each column's
-// panel veils every ribbon, and only a ribbon's two ends are drawn again over the panels.
-pub fn draw_chart(handout: Handout, turns: Turns, page_stubs: [Stub]) -> Html {
-  proved require holds_every_card(handout.chart) and is_in_rows(handout.chart)
-
-  chart = handout.chart
-  routed = strands_of(handout, turns)
-  gutters = gutters_of(chart, routed, page_stubs)
-  strands = thinned(routed, gutters)
-  paths = strands.map(strand => draw_ribbon(course_of(strand, gutters), strand.stroke))
-  panels = chart.columns.map(column => draw_panel(column, chart.height))
-  ends = strands.map(strand => draw_ends(chart, strand))
-  arrows = page_stubs.map(stub => stub.draw(chart, curve_color(handout, stub.place, turns)))
-  "{paths}{panels}{ends}{arrows}{draw_books(handout, page_stubs)}"
-}
-
-fn draw_ribbon(points: [Point], stroke: Stroke) -> Html {
-  // A white edge shows which of two ribbons is on top.
-  edge = curve(points, Stroke { color: "#fff", thickness: stroke.thickness + 3 })
-  "<g class=\"ribbon\">\n{edge}{curve(points, stroke)}</g>\n"
-}
-
-// Carries a ribbon over the panels' edges to its two cards. The extra pixel hides the seam.
-fn draw_ends(chart: Chart, strand: Strand) -> Html {
-  Span { x1, y1, x2, y2 } = span_of(chart, strand.ribbon)
-  path = "M{x1 + 1} {y1} H{x1 - panel_padding} M{x2 - 1} {y2} H{x2 + panel_padding}"
-  """
-    <path class="ends" d="{path}" stroke="{strand.stroke.color}" stroke-width="{strand.stroke.thickness}"/>
-
-    """
-}
-
-fn draw_panel(column: Column, height: Int) -> Html {
-  """
-    <rect class="panel" x="{column.left}" y="{-name_height}" width="{column.width}" height="{height + name_height + 2}" rx="8" fill="#ece8df" fill-opacity="0.72"/>
-
-    """
-}
-
-fn draw_books(handout: Handout, page_stubs: [Stub]) -> List<Html> {
-  var joined = Set.of(handout.ribbons.flat_map(ribbon => [ribbon.from, ribbon.to]))
-  joined.extend(page_stubs.map(stub => stub.place))
-  var books = List<Html>()
-  for book, column in handout.chart.columns {
-    name = label(:book, column.left + panel_padding + card_padding, 10 - name_height, column.name)
-    var cards = List<Html>()
-    for index, card in column.cards {
-      place = Place { book, index }
-      style = card_style(joined.has(place), handout.lesson.places.has(place))
-      cards.push(draw_card(column, card, style))
-    }
-
-    books.push("<g class=\"book\">\n{name}{cards}</g>\n")
-  }
-
-  books
-}
-
-table card_style(is_joined: Bool, is_lesson: Bool) -> CardStyle {
-  true  | false => :parallel
-  false | false => :unique
-  true  | true  => :lesson
-  false | true  => :unique_lesson
-}
-
-claim every is_joined: Bool, is_lesson: Bool {
-  (card_style(is_joined, is_lesson).fill == CardStyle.lesson.fill) == is_lesson
-}
-
-fn draw_card(column: Column, card: Card, style: CardStyle) -> Html {
-  (left, right) = (column.left + panel_padding, column.right() - panel_padding)
-  edge = frame(style, left, card.top, right - left, card.height)
-  var top = card.top + card_padding
-  var lines: List<Html> = [label(:reference, left + card_padding, top, card.reference)]
-  top += Face.reference.line_height
-  for line in card.title_lines {
-    lines.push(label(:body, left + card_padding, top, line))
-    top += Face.body.line_height
-  }
-
-  if card.number is some(number) {
-    lines.push(
-      badge.draw(number, right - card_padding - badge.width(number), card.top + badge_drop)
-    )
-  }
-
-  "<g class=\"episode {style.name}\">\n{edge}{lines}</g>\n"
 }

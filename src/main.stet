@@ -13,6 +13,7 @@ import ./numbers { is_read_before }
 import ./outline
 import ./charts { disagree, shows }
 import ./paper { Paper, Sheet }
+import ./picture
 import ./ribbons { Ribbon, are_parallel, is_called_for, tag_at }
 import ./routes
 import ./rows
@@ -103,7 +104,7 @@ spec fn is_dealt_with(path: Path) -> Bool {
 fn run(options: Options) {
   // Nothing is written until the handout is ready, and the output is known not to be an outline.
   claim before io.save_or_print(path, _) {
-    (handout.draw returned _ and is_safe_to_write(path) returned true)
+    (picture.draw returned _ and is_safe_to_write(path) returned true)
       or (booklet.draw returned _ and path is some(named) and is_safe_for_page(named) returned true)
   }
 
@@ -116,11 +117,11 @@ fn run(options: Options) {
   }
 
   // What's saved is what was drawn.
-  claim before save(svg, _) { last handout.draw returned drawn and drawn == svg }
+  claim before save(svg, _) { last picture.draw returned drawn and drawn == svg }
   claim before save_pages(pages, _, _) { last booklet.draw returned drawn and drawn == pages }
 
   // What's drawn is the whole outline that was read, with the options that were given.
-  claim before handout.draw(drawn) { last compose returned made and identical(made, drawn) }
+  claim before picture.draw(drawn) { last compose returned made and identical(made, drawn) }
   claim before booklet.draw(drawn, _, _) { last compose returned made and identical(made, drawn) }
   claim before compose(drawn, given) {
     identical(given, options) and any io.Reader.read_all(_, _) returned text {
@@ -146,7 +147,7 @@ fn run(options: Options) {
     sheet = Sheet { paper: size, is_landscape: options.landscape }
     save_pages(booklet.draw(made, sheet, options.rows), out, options.clear_old)
   } else {
-    save(handout.draw(made), options.out?.path())
+    save(picture.draw(made), options.out?.path())
   }
 }
 

@@ -1,7 +1,6 @@
 // Fits a page's contents on a sheet of paper. Paper is measured in tenths of a millimeter.
 import markup
-import ./drawing { ink }
-import ./handout { narrowest }
+import ./drawing { ink, narrowest }
 
 pub table Paper | short_side: Int | long_side: Int {
   letter        | 2159            | 2794
