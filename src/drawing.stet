@@ -8,6 +8,11 @@ pub const ink = "#22282f"
 pub const lesson_color = "#f2b705"
 pub const level_color = "#b4cbe0"
 
+// How thick a ribbon is when it has room. Only curves are ever thinned.
+pub const level_thickness = 20
+pub const gold_curve_thickness = 14
+pub const plain_curve_thickness = 9
+
 // Curved ribbons take these in turn, so that the eye can follow one where they cross.
 pub const curve_colors: List<Text> = [
   "#c8553d", "#7b5ea7", "#23867f", "#c2518d", "#8a6a3b", "#3565b0",

@@ -5,7 +5,7 @@ import ./charts { panel_padding }
 import ./stubs
 
 pub const thinnest = 3
-pub const thickest = 14
+pub const thickest = drawing.gold_curve_thickness
 const white = 2  // the least space between two lanes' curves
 
 pub type Thickness = Int where thinnest <= it <= thickest

@@ -2,7 +2,6 @@
 import ./charts { Chart, holds_every_card, is_in_rows }
 import ./drawing { Point, Stroke }
 import ./handout { Handout }
-import ./lanes
 import ./ribbons { Ribbon, tag_at }
 import ./routes { Router, height_at }
 import ./story { Book, Place }
@@ -82,6 +81,12 @@ pub fn curve_color(handout: Handout, place: Place, turns: Turns) -> Text {
   drawing.curve_colors[turn % drawing.curve_colors.size]
 }
 
+table full_thickness(is_level: Bool, is_lesson: Bool) -> Int {
+  true  | _     => drawing.level_thickness
+  false | true  => drawing.gold_curve_thickness
+  false | false => drawing.plain_curve_thickness
+}
+
 // Returns the ribbons from back to front.
 pub fn strands_of(handout: Handout, turns: Turns) -> List<Strand> {
   proved require holds_every_card(handout.chart) and is_in_rows(handout.chart)
@@ -121,14 +126,13 @@ pub fn strands_of(handout: Handout, turns: Turns) -> List<Strand> {
       curve_color(handout, ribbon.from, turns)
     }
 
-    thickness = if is_level { 20 } else if is_lesson { lanes.thickest } else { 9 }
     strands.push(Strand {
       ribbon,
       tag,
       points,
       is_level,
       is_lesson,
-      stroke: Stroke { color, thickness },
+      stroke: Stroke { color, thickness: full_thickness(is_level, is_lesson) },
     })
   }
 
