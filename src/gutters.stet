@@ -1,28 +1,16 @@
 // Builds the gutters between the columns from the strands that cross them.
 import ./charts { Chart }
 import ./drawing { Point }
-import ./lanes { Gutter, Hop, Side }
+import ./lanes { Gutter, Side }
+import ./routes { Hop }
 import ./strands { Strand }
 import ./stubs { Stub }
-
-// A strand's way across the gutter on this book's right.
-fn hop_of(strand: Strand, book: Int) -> Hop {
-  at = 2 * (book - strand.ribbon.from.book)
-  Hop {
-    tag: strand.tag,
-    from: strand.points[at],
-    to: strand.points[at + 1],
-    is_level: strand.is_level,
-  }
-}
 
 // Returns the gutter on each book's right, apart from the last's.
 pub fn gutters_of(chart: Chart, strands: [Strand], page_stubs: [Stub]) -> List<Gutter> {
   var hops = List.filled(chart.columns.size - 1, List<Hop>())
   for strand in strands {
-    for book in strand.ribbon.from.book..strand.ribbon.to.book {
-      hops[book].push(hop_of(strand, book))
-    }
+    for book in strand.ribbon.from.book..strand.ribbon.to.book { hops[book].push(strand.hop(book)) }
   }
 
   stub_edges = stubs.edges(chart, page_stubs)
@@ -40,7 +28,7 @@ pub fn gutters_of(chart: Chart, strands: [Strand], page_stubs: [Stub]) -> List<G
 pub fn course_of(strand: Strand, gutters: [Gutter]) -> List<Point> {
   var points = List<Point>()
   for book in strand.ribbon.from.book..strand.ribbon.to.book {
-    hop = hop_of(strand, book)
+    hop = strand.hop(book)
     points.push(hop.from)
     points.append(gutters[book].waypoints(hop))
     points.push(hop.to)

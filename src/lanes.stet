@@ -2,6 +2,7 @@
 // along each other, so where several pass one height, each tag goes up or down a lane of its own.
 import ./drawing { Point }
 import ./charts { panel_padding }
+import ./routes { Hop }
 import ./stubs
 
 pub const thinnest = 3
@@ -9,10 +10,6 @@ pub const thickest = drawing.gold_curve_thickness
 const white = 2  // the least space between two lanes' curves
 
 pub type Thickness = Int where thinnest <= it <= thickest
-
-// Where a ribbon enters the gutter on the left, and where it leaves on the right. On each side, two
-// tags never have the same height.
-pub data Hop { tag: Text?, from: Point, to: Point, is_level: Bool }
 
 // One of the panels' edges that a gutter lies between.
 pub data Side { edge: Int, has_stubs: Bool }

@@ -1,8 +1,13 @@
-// Works out the points that a ribbon goes through, on its way from one card to another.
+// Works out a ribbon's route from one card to another. That's a hop over each gutter on the way,
+// from left to right. Between two hops, it goes straight across behind a book.
 import ./drawing { Point }
 import ./charts { Card, Chart, Column, holds_every_card, misses_every_card, panel_padding }
 import ./ribbons { Ribbon }
 import ./story { Book }
+
+// Where a ribbon enters a gutter on the left, and where it leaves on the right. On each side, two
+// tags never have the same height.
+pub data Hop { tag: Text?, from: Point, to: Point, is_level: Bool }
 
 // Where a ribbon leaves one column's panel, and where it enters the other's.
 pub data Span { x1: Int, y1: Int, x2: Int, y2: Int }
@@ -29,19 +34,20 @@ spec fn crosses_clear(before: Point, after: Point, column: Column) -> Bool {
     and misses_every_card(before.y, column.cards)
 }
 
-// The points cross each of these books in that way.
-spec fn passes_clear(points: [Point], chart: Chart, first: Int, end: Int) -> Bool {
+// From each hop to the next, it crosses one of these books in that way.
+spec fn passes_clear(hops: [Hop], chart: Chart, first: Int, end: Int) -> Bool {
   every book in first..end {
-    at = 1 + 2 * (book - first)
-    at + 1 < points.size
+    at = book - first
+    at + 1 < hops.size
       and chart.columns.get(book) is some(column)
-      and crosses_clear(points[at], points[at + 1], column)
+      and crosses_clear(hops[at].to, hops[at + 1].from, column)
   }
 }
 
 // How far down a ribbon's route is at a book that it passes. Side 0 is the left, and 1 the right.
-pub spec fn height_at(points: [Point], ribbon: Ribbon, book: Int, side: Int) -> Int {
-  points.get(1 + 2 * (book - ribbon.from.book - 1) + side)?.y else 0
+pub spec fn height_at(hops: [Hop], ribbon: Ribbon, book: Int, side: Int) -> Int {
+  after = book - ribbon.from.book
+  if side == 0 { hops.get(after - 1)?.to.y else 0 } else { hops.get(after)?.from.y else 0 }
 }
 
 // A chart needs a gap for each tag that curves past one book.
@@ -79,13 +85,13 @@ pub spec fn Router.gave_crossings_to(
   chart: Chart,
   ribbon: Ribbon,
   tag: Text?,
-  points: [Point],
+  hops: [Hop],
 ) -> Bool {
   chart.has_card(ribbon.from)
     and chart.has_card(ribbon.to)
     and every book in ribbon.from.book + 1..ribbon.to.book {
       column = chart.columns[book]
-      (left, right) = (height_at(points, ribbon, book, 0), height_at(points, ribbon, book, 1))
+      (left, right) = (height_at(hops, ribbon, book, 0), height_at(hops, ribbon, book, 1))
       y = chart.card(ribbon.from).middle()
       if y == chart.card(ribbon.to).middle() {
         left == y and right == y and misses_every_card(y, column.cards)
@@ -95,10 +101,9 @@ pub spec fn Router.gave_crossings_to(
     }
 }
 
-// Returns the ribbon's start, a point on each side of each book that it passes, and its end.
-// If it crossed an edge beside a card, it could run into the end of that card's own ribbon, and so
-// seem to join the card.
-pub fn Router.route(edit self, chart: Chart, ribbon: Ribbon, tag: Text?) -> List<Point> {
+// If a ribbon crossed a panel's edge beside a card, it could run into the end of that card's own
+// ribbon, and so seem to join the card.
+pub fn Router.route(edit self, chart: Chart, ribbon: Ribbon, tag: Text?) -> List<Hop> {
   proved require holds_every_card(chart)
   claim passes_clear(result, chart, ribbon.from.book + 1, ribbon.to.book)
   claim @gave_crossings_to(chart, ribbon, tag, result) and @keeps_gaps_of(old self)
@@ -106,17 +111,20 @@ pub fn Router.route(edit self, chart: Chart, ribbon: Ribbon, tag: Text?) -> List
   // It starts beside one of the ribbon's own cards, and ends beside the other.
   spec from = chart.columns[ribbon.from.book]
   spec to = chart.columns[ribbon.to.book]
-  claim is_beside(result[0], from.left + from.width, from.cards[ribbon.from.index])
-  claim is_beside(result[result.size - 1], to.left, to.cards[ribbon.to.index])
+  claim is_beside(result[0].from, from.left + from.width, from.cards[ribbon.from.index])
+  claim is_beside(result[result.size - 1].to, to.left, to.cards[ribbon.to.index])
 
   span = span_of(chart, ribbon)
-  var points: List<Point> = [Point { x: span.x1, y: span.y1 }]
+  is_level = chart.is_level(ribbon)
+  var hops = List<Hop>(), start = Point { x: span.x1, y: span.y1 }
   for book in ribbon.from.book + 1..ribbon.to.book {
-    points.extend(@crossing(span, tag, chart.columns[book], chart.gaps))
+    sides = @crossing(span, tag, chart.columns[book], chart.gaps)
+    hops.push(Hop { tag, from: start, to: sides[0], is_level })
+    start = sides[1]
   }
 
-  points.push(Point { x: span.x2, y: span.y2 })
-  points
+  hops.push(Hop { tag, from: start, to: Point { x: span.x2, y: span.y2 }, is_level })
+  hops
 }
 
 // Crosses a panel as near as it can to the straight line between the ribbon's ends. It keeps to one

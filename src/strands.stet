@@ -1,9 +1,9 @@
 // Gives each ribbon its route, its color and its full thickness.
 import ./charts { Chart, holds_every_card, is_in_rows }
-import ./drawing { Point, Stroke }
+import ./drawing { Stroke }
 import ./handout { Handout }
 import ./ribbons { Ribbon, tag_at }
-import ./routes { Router, height_at }
+import ./routes { Hop, Router, height_at }
 import ./story { Book, Place }
 
 // The order in which tags take the colors for curves.
@@ -13,19 +13,22 @@ pub type Turns = Map<Text?, Int>
 pub data Strand {
   ribbon: Ribbon,
   tag: Text?,
-  points: List<Point>,
+  hops: List<Hop>,
   is_level: Bool,
   is_lesson: Bool,
   stroke: Stroke,
 }
+
+// Its way across the gutter on this book's right.
+pub fn Strand.hop(self, book: Int) -> read Hop { @hops[book - @ribbon.from.book] }
 
 // At each edge of each book that both pass, there's space between the two.
 spec fn stay_apart(one: Strand, other: Strand) -> Bool {
   every book in one.ribbon.from.book + 1..one.ribbon.to.book {
     if other.ribbon.from.book < book < other.ribbon.to.book {
       every side in 0..2 {
-        distance = height_at(one.points, one.ribbon, book, side)
-          - height_at(other.points, other.ribbon, book, side)
+        distance = height_at(one.hops, one.ribbon, book, side)
+          - height_at(other.hops, other.ribbon, book, side)
         2 * distance.abs() > one.stroke.thickness + other.stroke.thickness
       }
     }
@@ -34,7 +37,7 @@ spec fn stay_apart(one: Strand, other: Strand) -> Bool {
 
 // It crosses each book where the router said, and is thin enough to fit there.
 spec fn fits_its_crossings(strand: Strand, books: [Book], chart: Chart, router: Router) -> Bool {
-  router.gave_crossings_to(chart, strand.ribbon, tag_at(books, strand.ribbon.from), strand.points)
+  router.gave_crossings_to(chart, strand.ribbon, tag_at(books, strand.ribbon.from), strand.hops)
     and strand.stroke.thickness <= if chart.is_level(strand.ribbon) { 20 } else { 14 }
 }
 
@@ -117,7 +120,7 @@ pub fn strands_of(handout: Handout, turns: Turns) -> List<Strand> {
     }
 
     tag = story.episode(handout.books, ribbon.from).tag
-    points = router.route(handout.chart, ribbon, tag)
+    hops = router.route(handout.chart, ribbon, tag)
     is_level = handout.chart.is_level(ribbon)
     is_lesson = handout.lesson.places.has(ribbon.from)
     color: Text = if is_level and not is_lesson {
@@ -129,7 +132,7 @@ pub fn strands_of(handout: Handout, turns: Turns) -> List<Strand> {
     strands.push(Strand {
       ribbon,
       tag,
-      points,
+      hops,
       is_level,
       is_lesson,
       stroke: Stroke { color, thickness: full_thickness(is_level, is_lesson) },
