@@ -6,18 +6,11 @@ import system
 import unix
 import ./booklet { Page }
 import ./breaks { RowCount }
-import ./columns
-import ./handout { Handout }
-import ./lesson { is_taught }
-import ./numbers { is_read_before }
+import ./handout
 import ./outline
-import ./charts { disagree, shows }
 import ./paper { Paper, Sheet }
 import ./picture
-import ./ribbons { Ribbon, are_parallel, is_called_for, tag_at }
-import ./routes
-import ./rows
-import ./story { Place }
+import ./story
 
 // Draws several tellings of a story side by side, with ribbons between their parallel episodes.
 data Options {
@@ -121,12 +114,20 @@ fn run(options: Options) {
   claim before save_pages(pages, _, _) { last booklet.draw returned drawn and drawn == pages }
 
   // What's drawn is the whole outline that was read, with the options that were given.
-  claim before picture.draw(drawn) { last compose returned made and identical(made, drawn) }
-  claim before booklet.draw(drawn, _, _) { last compose returned made and identical(made, drawn) }
-  claim before compose(drawn, given) {
-    identical(given, options) and any io.Reader.read_all(_, _) returned text {
-      any outline.parse(parsed) returned typed { parsed == text and typed == drawn }
-    }
+  claim before picture.draw(drawn) {
+    last handout.compose returned made and identical(made, drawn)
+  }
+
+  claim before booklet.draw(drawn, _, _) {
+    last handout.compose returned made and identical(made, drawn)
+  }
+
+  claim before handout.compose(drawn, lesson_names, keep_order) {
+    lesson_names == options.lesson
+      and keep_order == options.keep_order
+      and any io.Reader.read_all(_, _) returned text {
+        any outline.parse(parsed) returned typed { parsed == text and typed == drawn }
+      }
   }
 
   input = io.reader_or_stdin(options.file.path()).read_all() catch e {
@@ -141,7 +142,12 @@ fn run(options: Options) {
     warn("only {book} has the tag \"{tag}\", so it joins nothing")
   }
 
-  made = compose(typed, options)
+  made = handout.compose(typed, options.lesson, options.keep_order) catch e {
+    fail Failure.bad_outline(
+      "the lesson \"{e.name}\" isn't a tag, or a book and its reference as typed"
+    )
+  }
+
   if options.paper is some(size) {
     out = options.out else panic("--paper needs --out")
     sheet = Sheet { paper: size, is_landscape: options.landscape }
@@ -299,128 +305,6 @@ fn stem_of(out: cli.File) -> system.Setting {
 
 fn page_path(stem: system.Setting, number: Int) -> Path { "{stem}-{number}.svg" }
 fn page_name(stem: system.Setting, number: Int) -> Text { "{stem}-{number}.svg" }
-
-fn compose(typed: outline.Outline, options: Options) -> Handout {
-  // Only its lesson can be refused.
-  claim if fails { lesson.find failed _ }
-  claim if succeeds { result.chart.is_sound() }
-
-  // It has the books that were typed, each in a column with its episodes in order.
-  claim if succeeds {
-    is_permutation(result.books, typed.books) and shows(result.chart.columns, result.books)
-  }
-
-  claim if succeeds {
-    if options.keep_order { result.books == typed.books }
-  }
-
-  // Its ribbons are the parallels that were typed.
-  claim if succeeds {
-    every ribbon: Ribbon {
-      result.ribbons.has(ribbon) == is_called_for(result.books, ribbon)
-    }
-  }
-
-  // Of two matches that disagree about order, at least one ends higher or lower than it starts.
-  claim if succeeds {
-    every first: Ribbon, second: Ribbon {
-      if disagree(result.books, first, second) {
-        result.chart.card(first.from).middle() != result.chart.card(first.to).middle()
-          or result.chart.card(second.from).middle() != result.chart.card(second.to).middle()
-      }
-    }
-  }
-
-  // Two cards have the same number only if they're parallel, and all of a card's parallels have it.
-  claim if succeeds {
-    every one: Place, other: Place {
-      if result.chart.number_at(one) is some(number) {
-        tag_at(result.books, one) is not none
-          and (result.chart.number_at(other) == number)
-            == (tag_at(result.books, other) == tag_at(result.books, one))
-      }
-    }
-  }
-
-  // Both ends of every curve have the same number.
-  claim if succeeds {
-    every ribbon in result.ribbons {
-      if not result.chart.is_level(ribbon) {
-        result.chart.number_at(ribbon.from) is some(number)
-          and result.chart.number_at(ribbon.to) == number
-      }
-    }
-  }
-
-  // Parallels without a number are all in one row, so no page break can part them.
-  claim if succeeds {
-    every one: Place, other: Place {
-      if are_parallel(result.books, one, other) and result.chart.number_at(one) is none {
-        result.chart.card(one).top == result.chart.card(other).top
-      }
-    }
-  }
-
-  // A card only has a number if its tag has a curve.
-  claim if succeeds {
-    every place: Place {
-      if result.chart.number_at(place) is not none {
-        any ribbon in result.ribbons {
-          not result.chart.is_level(ribbon)
-            and tag_at(result.books, ribbon.from) == tag_at(result.books, place)
-        }
-      }
-    }
-  }
-
-  // The numbers count up from 1, reading down each column in turn.
-  claim if succeeds {
-    every place: Place {
-      if result.chart.number_at(place) is some(number) and number != 1 {
-        any earlier: Place {
-          is_read_before(earlier, place) and result.chart.number_at(earlier) == number - 1
-        }
-      }
-    }
-  }
-
-  // Its lesson is the one on the command line, or else the outline's.
-  claim if succeeds {
-    every place: Place {
-      result.lesson.places.has(place)
-        == (is_taught(result.books, options.lesson, place)
-          or (options.lesson.is_empty() and is_taught(result.books, typed.lesson, place)))
-    }
-  }
-
-  books = if options.keep_order { typed.books } else { columns.arrange(typed.books) }
-  names = if options.lesson.is_empty() { typed.lesson } else { options.lesson }
-  highlighted = lesson.find(books, names) catch e {
-    fail Failure.bad_outline(
-      "the lesson \"{e.name}\" isn't a tag, or a book and its reference as typed"
-    )
-  }
-
-  found = ribbons.find(books)
-  row_of = rows.assign(books, found)
-  curves = rows.curves(found, row_of)
-  numbered = numbers.assign(books, curves)
-  prove every one: Place, other: Place {
-    if are_parallel(books, one, other) and not numbered.has(tag_at(books, one)) {
-      row_of[one.book][one.index] == row_of[other.book][other.index]
-    }
-  } by {
-    rows.level_throughout(books, row_of, one, other)
-  }
-
-  Handout {
-    title: typed.title else "Parallel stories",
-    books,
-    ribbons: found,
-    lesson: highlighted,
-    chart: charts.lay_out(books, row_of, routes.gaps_needed(books, curves), numbered),
-  }
-}
 
 // A file is only replaced if it's empty, or starts as a handout does, which no outline can. Neither
 // a name nor the input says which file is the outline, since it may have been edited in a pipe.
