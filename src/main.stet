@@ -5,40 +5,13 @@ import io
 import system
 import unix
 import ./booklet { Page }
-import ./breaks { RowCount }
+import ./command_line { Options }
 import ./handout
+import ./messages { Failure, warn }
 import ./outline
-import ./paper { Paper, Sheet }
+import ./paper { Sheet }
 import ./picture
 import ./story
-
-// Draws several tellings of a story side by side, with ribbons between their parallel episodes.
-data Options {
-  file: cli.FileOrDash,  // the books and their episodes, or - for standard input
-  out: cli.File?,        // save the SVG here, in place of printing it
-  // highlight this tag, or book and reference, in place of the outline's lesson
-  lesson: List<Text>,
-  keep_order: Bool,  // put the columns in the order that the books were typed
-  paper: Paper?,     // make pages of this size, and save them as FILE-1.svg, FILE-2.svg and so on
-  landscape: Bool,   // turn the pages on their side
-  rows: RowCount?,   // put at most N rows of cards on a page
-  clear_old: Bool,   // once the pages are saved, remove those left from a longer handout
-}
-  where paper is none or out is not none, "--paper needs --out, to name the pages",
-    paper is not none or not landscape, "--landscape needs --paper",
-    paper is not none or rows is none, "--rows needs --paper",
-    paper is not none or not clear_old, "--clear-old needs --paper"
-
-Options is cli.Cli {
-  file as "OUTLINE",
-  out as "-o --out FILE",
-  lesson as "--lesson NAME",
-  paper as "--paper",
-  rows as "--rows N"
-}
-
-// The ways that a run can fail. Each one holds the message for the user.
-type Failure = bad_outline(Text) | unusable_file(Text) | write_failed(Text) | clear_failed(Text)
 
 // A run reaches only the files that the command line names, and the numbered ones named after
 // --out. No limit in package.stet can say that. So this lists every way that the program uses a
@@ -336,25 +309,8 @@ fn is_page_or_empty(path: Path, found: unix.Metadata) -> Bool {
   io.open(path).read_exact(0, size) is some(start) and paper.starts_as_page(start)
 }
 
-fn warn(message: Str) {
-  Log.line("ribbons: warning: {system.unquoted_line(message)}")
-}
-
-// Prints the message on standard error, with any control characters escaped, and returns the code.
-fn report_error(exit_code: u8, message: Str) -> u8 {
-  io.report(exit_code, "ribbons: {system.unquoted_line(message)}")
-}
-
 fn main() -> u8 {
   options = cli.read<Options>("ribbons") catch e { return cli.report(e) }
-  run(options) catch failure {
-    return match failure {
-      :bad_outline(message) => report_error(1, message)
-      :unusable_file(message) => report_error(2, message)
-      :write_failed(message) => report_error(3, "couldn't write the handout: {message}")
-      :clear_failed(message) => report_error(3, "couldn't clear away the old pages: {message}")
-    }
-  }
-
+  run(options) catch failure { return messages.report(failure) }
   0
 }
