@@ -6,4 +6,5 @@ limits src/main.stet
   // Pages are saved beside --out, in any folder, and no narrower limit can name them. The claims at
   // the top of src/main.stet do that job, for reading as well as writing and removing.
   may edit anything
-  only src/main may use files
+  only src/storage may use files
+  only src/main may use src/storage.stet

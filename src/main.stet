@@ -2,15 +2,14 @@
 import cli
 import file_details
 import io
-import system
-import unix
-import ./booklet { Page }
+import ./booklet
 import ./command_line { Options }
 import ./handout
 import ./messages { Failure, warn }
 import ./outline
 import ./paper { Sheet }
 import ./picture
+import ./storage { page_path, read_outline, save_handout, save_pages }
 import ./story
 
 // A run reaches only the files that the command line names, and the numbered ones named after
@@ -48,42 +47,31 @@ spec fn is_output(path: Path?) -> Bool {
       path == options.out?.path()
     } else {
       options.out is some(out)
-        and last stem_of(out) returned stem
+        and last storage.stem_of(out) returned stem
         and any number: Int { number >= 1 and path == page_path(stem, number) }
     }
   }
 }
 
-spec fn was_free_or_plain(path: Path) -> Bool {
-  any file_details.metadata(seen, follow) returned found {
-    seen == path and not follow and (found?.kind else :file) is :file
-  }
-}
-
-// It was removed, or was found to be missing or something that has to stay.
-spec fn is_dealt_with(path: Path) -> Bool {
-  io.remove(path, _) returned _
-    or file_details.metadata(path, false) returned none
-    or is_page_or_empty(path, _) returned false
-}
-
 fn run(options: Options) {
   // Nothing is written until the handout is ready, and the output is known not to be an outline.
   claim before io.save_or_print(path, _) {
-    (picture.draw returned _ and is_safe_to_write(path) returned true)
-      or (booklet.draw returned _ and path is some(named) and is_safe_for_page(named) returned true)
+    (picture.draw returned _ and storage.is_safe_to_write(path) returned true)
+      or (booklet.draw returned _
+        and path is some(named)
+        and storage.is_safe_for_page(named) returned true)
   }
 
   claim never uses files except [files.read, io.save_or_print, io.remove, io.sync_parent]
-  claim never uses io.save_or_print except [save, save_pages]
+  claim never uses io.save_or_print except [save_handout, save_pages]
   claim never uses io.remove except [save_pages]
-  claim before save(_, path) { options.paper is none and path == options.out?.path() }
+  claim before save_handout(_, path) { options.paper is none and path == options.out?.path() }
   claim before save_pages(_, named, clear_old) {
     options.paper is not none and options.out == named and clear_old == options.clear_old
   }
 
   // What's saved is what was drawn.
-  claim before save(svg, _) { last picture.draw returned drawn and drawn == svg }
+  claim before save_handout(svg, _) { last picture.draw returned drawn and drawn == svg }
   claim before save_pages(pages, _, _) { last booklet.draw returned drawn and drawn == pages }
 
   // What's drawn is the whole outline that was read, with the options that were given.
@@ -103,10 +91,7 @@ fn run(options: Options) {
       }
   }
 
-  input = io.reader_or_stdin(options.file.path()).read_all() catch e {
-    fail Failure.unusable_file("{e}")
-  }
-
+  input = read_outline(options.file.path())
   typed = outline.parse(input) catch e {
     fail Failure.bad_outline("line {e.line}: {e.problem.message}")
   }
@@ -126,187 +111,8 @@ fn run(options: Options) {
     sheet = Sheet { paper: size, is_landscape: options.landscape }
     save_pages(booklet.draw(made, sheet, options.rows), out, options.clear_old)
   } else {
-    save(picture.draw(made), options.out?.path())
+    save_handout(picture.draw(made), options.out?.path())
   }
-}
-
-fn save(svg: Str, out: Path?) {
-  is_safe = is_safe_to_write(out) catch e { fail Failure.write_failed("{e}") }
-  if not is_safe {
-    fail Failure.unusable_file("--out names a file that isn't a handout, so choose another")
-  }
-
-  io.save_or_print(out, add => add(svg)) catch e { fail Failure.write_failed("{e}") }
-}
-
-// Saves talk.svg's pages as talk-1.svg, talk-2.svg and so on, clears away any old ones if it's
-// asked to, and prints what it did.
-fn save_pages(pages: [Page], out: cli.File, clear_old: Bool) {
-  claim before io.save_or_print(path, _) {
-    path is some(named) and is_safe_for_page(named) returned true
-  }
-
-  // Only pages are written, and none until every one's name has passed the check.
-  claim before io.save_or_print(path, _) {
-    last stem_of(out) returned named
-      and (any at in 0..pages.size { path == page_path(named, at + 1) })
-      and every at in 0..pages.size { is_safe_for_page(page_path(named, at + 1)) returned true }
-  }
-
-  // A page is only saved where there was nothing, or a plain file.
-  claim before io.save_or_print(path, _) { path is some(named) and was_free_or_plain(named) }
-
-  // Nothing is removed unless that was asked for, and every new page has been saved.
-  claim before io.remove(_, _) {
-    clear_old
-      and last stem_of(out) returned named
-      and every at in 0..pages.size { io.save_or_print(page_path(named, at + 1)) returned _ }
-  }
-
-  // What's removed has a later number than the pages, with no free name in between.
-  claim before io.remove(path, _) {
-    last stem_of(out) returned named and any number: Int {
-      number > pages.size
-        and path == page_path(named, number)
-        and every passed in pages.size + 1..=number {
-          file_details.metadata(page_path(named, passed), false) returned some(_)
-        }
-    }
-  }
-
-  // Stopping here puts no leftover out of reach, since the count has none after this one.
-  claim before io.remove(path, _) {
-    last stem_of(out) returned named and any number: Int, end: Int {
-      path == page_path(named, number)
-        and number < end
-        and file_details.metadata(page_path(named, end), false) returned none
-        and every later in number + 1..end { is_dealt_with(page_path(named, later)) }
-    }
-  }
-
-  // It has just been seen to be a plain file, and one that a page could replace.
-  claim before io.remove(path, _) {
-    last file_details.metadata(path, false) returned some(found)
-      and found.kind is :file
-      and last is_page_or_empty(path, found) returned true
-  }
-
-  stem = stem_of(out)
-  var refused = List<Text>()
-  for at in 0..pages.size {
-    invariant if refused.is_empty() {
-      every done in 0..at { was_free_or_plain(page_path(stem, done + 1)) }
-    }
-
-    is_safe = is_safe_for_page(page_path(stem, at + 1)) catch e { fail Failure.write_failed("{e}") }
-    if not is_safe { refused.push(page_name(stem, at + 1)) }
-  }
-
-  if not refused.is_empty() {
-    problem = if refused.size == 1 { "isn't a page" } else { "aren't pages" }
-    fail Failure.unusable_file("{refused.join(", ")} {problem}, so choose another --out")
-  }
-
-  for at, page in pages {
-    io.save_or_print(page_path(stem, at + 1), add => add(page.svg)) catch e {
-      print_names(stem, pages[..at], removed: [])
-      fail Failure.write_failed("{e}")
-    }
-  }
-
-  var removed = List<Int>()
-  if clear_old {
-    remove_leftovers(stem, pages.size, edit removed) catch e {
-      print_names(stem, pages, removed)
-      fail Failure.clear_failed("{e}")
-    }
-  }
-
-  // This comes last, since printing to a closed pipe ends the program.
-  print_names(stem, pages, removed)
-}
-
-// Removes the old pages after `last_page`. Even if it fails, `removed` gets the numbers that went.
-fn remove_leftovers(stem: system.Setting, last_page: Int, edit removed: List<Int>) {
-  var end = last_page + 1
-  loop {
-    invariant end > last_page
-    invariant every passed in last_page + 1..end {
-      file_details.metadata(page_path(stem, passed), false) returned some(_)
-    }
-
-    path = page_path(stem, end)
-    found = file_details.metadata(path, follow: false) else break
-    if found.kind is not :link | :folder and not is_page_or_empty(path, found) {
-      warn("{page_name(stem, end)} isn't a page, so it wasn't removed")
-    }
-
-    end += 1
-  }
-
-  // The last goes first, so that a run which stops leaves no gap before those that remain.
-  for number in reverse last_page + 1..end {
-    invariant every later in number..end { is_dealt_with(page_path(stem, later)) }
-
-    path = page_path(stem, number)
-    found = file_details.metadata(path, follow: false) else continue
-    if not is_page_or_empty(path, found) { continue }
-
-    io.remove(path, durable: false)
-    removed.push(number)
-
-    // Without this, a power cut could undo one removal and keep the next, which would leave a gap.
-    io.sync_parent(path)
-  }
-}
-
-fn print_names(stem: system.Setting, pages: [Page], removed: [Int]) {
-  for at, page in pages {
-    Console.print(page_name(stem, at + 1) + if page.has_lesson { " (lesson)" } else { "" })
-  }
-
-  for number in removed.sorted() { Console.print("removed {page_name(stem, number)}") }
-}
-
-fn stem_of(out: cli.File) -> system.Setting {
-  // It's --out, less at most its extension.
-  claim result == out.setting() or out.setting().with_extension("") == result
-
-  if not out.text().lower_ascii().ends_with(".svg") { return out.setting() }
-  out.setting().with_extension("") else out.setting()
-}
-
-fn page_path(stem: system.Setting, number: Int) -> Path { "{stem}-{number}.svg" }
-fn page_name(stem: system.Setting, number: Int) -> Text { "{stem}-{number}.svg" }
-
-// A file is only replaced if it's empty, or starts as a handout does, which no outline can. Neither
-// a name nor the input says which file is the outline, since it may have been edited in a pipe.
-fn is_safe_to_write(out: Path?) -> Bool {
-  path = out else return true
-  has_contents = io.stat(path) is some(stat) and stat.kind is :file and stat.size > 0
-  if not has_contents { return true }
-
-  opening = "<svg "
-  io.open(path).read_exact(0, opening.size) is some(start) and start == opening.bytes
-}
-
-// The teacher didn't name this file, so it may be anything of theirs.
-fn is_safe_for_page(path: Path) -> Bool {
-  found = file_details.metadata(path, follow: false) else return true
-  is_page_or_empty(path, found)
-}
-
-// `found` describes the name itself, so a link never counts, wherever it leads.
-fn is_page_or_empty(path: Path, found: unix.Metadata) -> Bool {
-  claim if succeeds and result {
-    found.kind is :file and (found.size == 0 or paper.starts_as_page returned true)
-  }
-
-  if found.kind is not :file { return false }
-  if found.size == 0 { return true }
-
-  size = min(found.size, paper.longest_opening)
-  io.open(path).read_exact(0, size) is some(start) and paper.starts_as_page(start)
 }
 
 fn main() -> u8 {

@@ -1,4 +1,5 @@
 // These tests run the real main on a simulated machine.
+import system
 import server/scenarios { CommandResult, check_all_or_nothing, read_file, run_command }
 
 const lake = """
