@@ -56,10 +56,10 @@ spec fn is_output(path: Path?) -> Bool {
 fn run(options: Options) {
   // Nothing is written until the handout is ready, and the output is known not to be an outline.
   claim before io.save_or_print(path, _) {
-    (picture.draw returned _ and storage.is_safe_to_write(path) returned true)
+    (picture.draw returned _ and storage.may_save_handout_at(path) returned true)
       or (booklet.draw returned _
         and path is some(named)
-        and storage.is_safe_for_page(named) returned true)
+        and storage.may_save_page_at(named) returned true)
   }
 
   claim never uses files except [files.read, io.save_or_print, io.remove, io.sync_parent]

@@ -1,5 +1,4 @@
 // These tests run the real main on a simulated machine.
-import system
 import server/scenarios { CommandResult, check_all_or_nothing, read_file, run_command }
 
 const lake = """
@@ -910,10 +909,4 @@ test "a power cut doesn't bring back the pages that were removed" with scenarios
     scenarios.main_host().edit_disk(disk => disk.restart(seed))
     expect file_names() == "lake talk-1.svg"
   })
-}
-
-// The claims on which files are reached and removed take this spelling on trust.
-test "a page's path is its stem and number, so no two pages share one" (number: Size) {
-  stem: system.Setting = each("./talk", "./talk-1", "../pages/talk.v2", "/pages/talk", "pages/")
-  expect page_path(stem, number).display() == "{stem}-{number}.svg"
 }

@@ -16,7 +16,7 @@ pub fn read_outline(path: Path?) -> List<u8> {
 
 // A path of none is standard output.
 pub fn save_handout(svg: Str, out: Path?) {
-  is_safe = is_safe_to_write(out) catch e { fail Failure.write_failed("{e}") }
+  is_safe = may_save_handout_at(out) catch e { fail Failure.write_failed("{e}") }
   if not is_safe {
     fail Failure.unusable_file("--out names a file that isn't a handout, so choose another")
   }
@@ -34,21 +34,17 @@ spec fn was_free_or_plain(path: Path) -> Bool {
 spec fn is_dealt_with(path: Path) -> Bool {
   io.remove(path, _) returned _
     or file_details.metadata(path, false) returned none
-    or is_page_or_empty(path, _) returned false
+    or pages_may_replace_or_remove(path, _) returned false
 }
 
 // Saves talk.svg's pages as talk-1.svg, talk-2.svg and so on, clears away any old ones if it's
 // asked to, and prints what it did.
 pub fn save_pages(pages: [Page], out: cli.File, clear_old: Bool) {
-  claim before io.save_or_print(path, _) {
-    path is some(named) and is_safe_for_page(named) returned true
-  }
-
   // Only pages are written, and none until every one's name has passed the check.
   claim before io.save_or_print(path, _) {
     last stem_of(out) returned named
       and (any at in 0..pages.size { path == page_path(named, at + 1) })
-      and every at in 0..pages.size { is_safe_for_page(page_path(named, at + 1)) returned true }
+      and every at in 0..pages.size { may_save_page_at(page_path(named, at + 1)) returned true }
   }
 
   // A page is only saved where there was nothing, or a plain file.
@@ -86,7 +82,7 @@ pub fn save_pages(pages: [Page], out: cli.File, clear_old: Bool) {
   claim before io.remove(path, _) {
     last file_details.metadata(path, false) returned some(found)
       and found.kind is :file
-      and last is_page_or_empty(path, found) returned true
+      and last pages_may_replace_or_remove(path, found) returned true
   }
 
   stem = stem_of(out)
@@ -96,7 +92,7 @@ pub fn save_pages(pages: [Page], out: cli.File, clear_old: Bool) {
       every done in 0..at { was_free_or_plain(page_path(stem, done + 1)) }
     }
 
-    is_safe = is_safe_for_page(page_path(stem, at + 1)) catch e { fail Failure.write_failed("{e}") }
+    is_safe = may_save_page_at(page_path(stem, at + 1)) catch e { fail Failure.write_failed("{e}") }
     if not is_safe { refused.push(page_name(stem, at + 1)) }
   }
 
@@ -135,7 +131,7 @@ fn remove_leftovers(stem: system.Setting, last_page: Int, edit removed: List<Int
 
     path = page_path(stem, end)
     found = file_details.metadata(path, follow: false) else break
-    if found.kind is not :link | :folder and not is_page_or_empty(path, found) {
+    if found.kind is not :link | :folder and not pages_may_replace_or_remove(path, found) {
       warn("{page_name(stem, end)} isn't a page, so it wasn't removed")
     }
 
@@ -148,7 +144,7 @@ fn remove_leftovers(stem: system.Setting, last_page: Int, edit removed: List<Int
 
     path = page_path(stem, number)
     found = file_details.metadata(path, follow: false) else continue
-    if not is_page_or_empty(path, found) { continue }
+    if not pages_may_replace_or_remove(path, found) { continue }
 
     io.remove(path, durable: false)
     removed.push(number)
@@ -174,12 +170,15 @@ fn stem_of(out: cli.File) -> system.Setting {
   out.setting().with_extension("") else out.setting()
 }
 
+// These have the same body, but neither can be made from the other. Text can't become a Path with
+// folders in it, and a Path prints talk-1.svg as ./talk-1.svg, which isn't what the teacher typed.
 pub fn page_path(stem: system.Setting, number: Int) -> Path { "{stem}-{number}.svg" }
 fn page_name(stem: system.Setting, number: Int) -> Text { "{stem}-{number}.svg" }
 
-// A file is only replaced if it's empty, or starts as a handout does, which no outline can. Neither
-// a name nor the input says which file is the outline, since it may have been edited in a pipe.
-fn is_safe_to_write(out: Path?) -> Bool {
+// Guards --out itself. It's only replaced if it's empty, or starts as a handout does, which no
+// outline can. Neither a name nor the input says which file is the outline, since it may have been
+// edited in a pipe.
+fn may_save_handout_at(out: Path?) -> Bool {
   path = out else return true
   has_contents = io.stat(path) is some(stat) and stat.kind is :file and stat.size > 0
   if not has_contents { return true }
@@ -188,14 +187,15 @@ fn is_safe_to_write(out: Path?) -> Bool {
   io.open(path).read_exact(0, opening.size) is some(start) and start == opening.bytes
 }
 
-// The teacher didn't name this file, so it may be anything of theirs.
-fn is_safe_for_page(path: Path) -> Bool {
+// Guards a new page's name. The teacher didn't type it, so anything of theirs may be there.
+fn may_save_page_at(path: Path) -> Bool {
   found = file_details.metadata(path, follow: false) else return true
-  is_page_or_empty(path, found)
+  pages_may_replace_or_remove(path, found)
 }
 
+// Guards whatever is at a new page's name or a leftover's. Only a page or an empty file may go.
 // `found` describes the name itself, so a link never counts, wherever it leads.
-fn is_page_or_empty(path: Path, found: unix.Metadata) -> Bool {
+fn pages_may_replace_or_remove(path: Path, found: unix.Metadata) -> Bool {
   claim if succeeds and result {
     found.kind is :file and (found.size == 0 or paper.starts_as_page returned true)
   }
