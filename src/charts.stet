@@ -16,6 +16,7 @@ const usual_text_width = 160
 const badge_gap = 8  // the least space between a reference and its badge
 const row_gap = 8
 const least_row_height = Face.reference.line_height + 2 * card_padding  // a card with no title
+const empty_row_pitch = least_row_height + row_gap  // from the gap above it to the one below
 const gutter_width = 120
 
 // Even an empty row is this tall, or the curves in the gaps above and below it would touch.
@@ -171,8 +172,10 @@ pub spec fn disagree(books: [Book], first: Ribbon, second: Ribbon) -> Bool {
     and first.to.index >= second.to.index
 }
 
+// How many empty rows go under a chart's others, so that it has at least `least_gaps` gaps.
+fn empty_rows(row_count: Size, least_gaps: Size) -> Size { max(least_gaps - (row_count + 1), 0) }
+
 // `rows[book][index]` is the row that an episode goes in. Cards in one row have the same height.
-// If there would be fewer than `least_gaps` gaps, empty rows are added at the bottom.
 pub fn lay_out(books: [Book], rows: [List<Int>], least_gaps: Size, numbers: Numbers) -> Chart {
   proved require keeps_order(books, rows)
   claim shows(result.columns, books)
@@ -191,7 +194,7 @@ pub fn lay_out(books: [Book], rows: [List<Int>], least_gaps: Size, numbers: Numb
 
   text_widths = books.map(book => text_width(book, numbers))
   var heights = row_heights(books, rows, text_widths)
-  while heights.size + 1 < least_gaps { heights.push(least_row_height) }
+  heights.grow_by(empty_rows(heights.size, least_gaps), least_row_height)
   tops = row_tops(heights)
   gaps = tops.map(top => top - row_gap / 2)
 

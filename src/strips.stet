@@ -90,8 +90,8 @@ pub fn Chart.page_number(self, strips: [Strip], place: Place) -> Size {
 
 // The height of the chart that `cut` returns.
 pub fn Chart.cut_height(self, strip: Strip, least_gaps: Size) -> Int {
-  empty_rows = max(least_gaps - (strip.end - strip.first + 1), 0)
-  @gaps[strip.end] - @gaps[strip.first] + empty_rows * (least_row_height + row_gap)
+  added = empty_rows(strip.end - strip.first, least_gaps) * empty_row_pitch
+  @gaps[strip.end] - @gaps[strip.first] + added
 }
 
 // `kept` is the run of cards that starts at `skipped`, moved up to start from the gap at `top`.
@@ -127,8 +127,7 @@ pub spec fn is_cut_from(part: Chart, whole: Chart, strip: Strip) -> Bool {
     }
 }
 
-// Returns a chart of just these rows. If there would be fewer than `least_gaps` gaps, empty rows
-// are added at the bottom.
+// Returns a chart of just these rows, and any empty ones that it needs.
 pub fn Chart.cut(self, strip: Strip, least_gaps: Size) -> Chart {
   proved require @is_sound() and strip.first < strip.end < @gaps.size
   claim result.is_sound() and result.gaps.size >= least_gaps
@@ -169,8 +168,8 @@ fn cut_gaps(gaps: [Int], strip: Strip, least_gaps: Size) -> List<Int> {
   claim result.size >= least_gaps
 
   var moved = gaps[strip.first..strip.end + 1].map(gap => gap - gaps[strip.first] - row_gap / 2)
-  while moved.size < least_gaps {
-    moved.push(moved[moved.size - 1] + least_row_height + row_gap)
+  for _ in 0..empty_rows(strip.end - strip.first, least_gaps) {
+    moved.push(moved[moved.size - 1] + empty_row_pitch)
   }
 
   moved
