@@ -2,7 +2,7 @@
 import markup
 import ./breaks { Breaker, RowCount }
 import ./chart_drawing
-import ./charts { Strip, is_cut_from, name_height }
+import ./charts { Strip, is_cut_from }
 import ./drawing { narrowest }
 import ./handout { Handout }
 import ./header
@@ -10,10 +10,8 @@ import ./legend
 import ./notes { Notes }
 import ./paper { Sheet }
 import ./parts
+import ./stack { Stack, chart_left }
 import ./strands { Turns, turns_of }
-
-const chart_gap = 20  // between the columns and what's under them
-const notes_gap = 12  // between the notes and the legend
 
 // One page, ready to save.
 pub data Page { svg: Text, has_lesson: Bool }
@@ -27,20 +25,6 @@ data Booklet {
   notes: Notes,
   turns: Turns,
   has_numbers: Bool,
-}
-
-// Where a page's parts go, and where it ends.
-data Stack { chart_top: Int, notes_top: Int, legend_top: Int, height: Int }
-
-fn stack(header_height: Int, chart_height: Int, notes_height: Int, has_numbers: Bool) -> Stack {
-  chart_top = header_height + name_height
-  notes_top = chart_top + chart_height + chart_gap
-
-  // A page has a stub just when one of its numbers is on another page too, and so has a note.
-  has_stubs = notes_height > 0
-  legend_top = notes_top + if has_stubs { notes_height + notes_gap } else { 0 }
-  height = legend_top + legend.height(has_numbers, has_stubs)
-  Stack { chart_top, notes_top, legend_top, height }
 }
 
 pub fn draw(whole: Handout, sheet: Sheet, most_rows: RowCount?) -> List<Page> {
@@ -57,7 +41,7 @@ pub fn draw(whole: Handout, sheet: Sheet, most_rows: RowCount?) -> List<Page> {
   all_notes = Notes.new(whole.chart, width)
   breaker = Breaker.new(whole.books, whole.chart, whole.ribbons, all_notes)
   strips = breaker.strips(most_rows, (chart_height, notes_height) => {
-    stack(header_height, chart_height, notes_height, has_numbers).height <= sheet.room(width)
+    Stack.new(header_height, chart_height, notes_height, has_numbers).height <= sheet.room(width)
   })
 
   booklet = Booklet {
@@ -90,7 +74,7 @@ fn Booklet.draw_page(self, at: Size) -> Page {
   top = header.draw(@whole.title, subtitle, @whole.lesson.titles, readings, @width)
   under = @notes.draw(@strips, at)
   Stack { chart_top, notes_top, legend_top, height } =
-    stack(top.height, chart.height, under.height, @has_numbers)
+    Stack.new(top.height, chart.height, under.height, @has_numbers)
   key = legend.draw(
     has_lesson: not readings.is_empty(),
     has_numbers: @has_numbers,
@@ -99,7 +83,7 @@ fn Booklet.draw_page(self, at: Size) -> Page {
   contents: Html = """
     <g class="header">
     {top.shapes}</g>
-    <g class="chart" transform="translate({(top.width - chart.width) / 2} {chart_top})">
+    <g class="chart" transform="translate({chart_left(top.width, chart.width)} {chart_top})">
     {chart_drawing.draw(part.handout, @turns, part.stubs)}</g>
     <g class="notes" transform="translate(0 {notes_top})">
     {under.shapes}</g>

@@ -1,11 +1,12 @@
 // Draws the whole handout as one picture, however long it is.
 import markup
 import ./chart_drawing
-import ./charts { Chart, holds_every_card, is_in_rows, name_height }
+import ./charts { Chart, holds_every_card, is_in_rows }
 import ./drawing { ink, narrowest }
 import ./handout { Handout }
 import ./header { Header }
 import ./legend
+import ./stack { Stack }
 import ./strands { turns_of }
 
 const margin = 32
@@ -59,10 +60,12 @@ fn picture_for(top: Header, chart: Chart) -> Picture {
     }
   }
 
-  width = top.width + 2 * margin
-  chart_left = (width - chart.width) / 2
-  chart_top = margin + top.height + name_height
-  legend_top = chart_top + chart.height + 20
-  height = legend_top + legend.height(chart.has_numbers(), has_stubs: false) + margin
-  Picture { width, height, chart_left, chart_top, legend_top }
+  stacked = Stack.new(top.height, chart.height, notes_height: 0, has_numbers: chart.has_numbers())
+  Picture {
+    width: top.width + 2 * margin,
+    height: stacked.height + 2 * margin,
+    chart_left: margin + stack.chart_left(top.width, chart.width),
+    chart_top: margin + stacked.chart_top,
+    legend_top: margin + stacked.legend_top,
+  }
 }
