@@ -14,6 +14,10 @@ data Citation { place: Place, page_number: Int }
 // It cites the number's cards on other pages, by column and then downward.
 data Note { number: Int, citations: List<Citation> }
 
+// How a reading follows the one before it in a note. It only takes several lines if it's too long
+// for one.
+type Wrapped = same_line(Text) | new_lines(List<Text>)
+
 // A page's notes, stacked from the top.
 pub data Drawn { shapes: List<Html> = [], height: Size = 0 }
 
@@ -51,6 +55,16 @@ pub fn Notes.new(chart: Chart, width: Int) -> Notes {
   }
 }
 
+// The number's cards that aren't on this strip.
+fn Notes.elsewhere(self, number: Int, strip: Strip) -> List<Place> {
+  claim every place: Place {
+    result.has(place) == (@chart.number_at(place) == number and not @chart.shows_on(strip, place))
+  }
+
+  places = @cards_with.get(number) else panic("some card has the number")
+  places.filter(place => not @chart.is_on(strip, place))
+}
+
 fn Notes.citations(self, number: Int, strips: [Strip], strip: Strip) -> List<Citation> {
   claim every place: Place {
     result.any(citation => citation.place == place)
@@ -61,9 +75,7 @@ fn Notes.citations(self, number: Int, strips: [Strip], strip: Strip) -> List<Cit
     every citation in result { is_right(citation, @chart, strips) }
   }
 
-  places = @cards_with.get(number) else panic("some card has the number")
-  places
-    .filter(place => not @chart.is_on(strip, place))
+  @elsewhere(number, strip)
     .map(place => Citation { place, page_number: @chart.page_number(strips, place) })
 }
 
@@ -111,14 +123,18 @@ fn Notes.numbers_on(self, strip: Strip) -> List<Int> {
   Set.of(@chart.places_on(strip).filter_map(place => @chart.card(place).number)).keys().sorted()
 }
 
-// The room that a number's note takes on a page, which is 0 if it needs none. The breaks
-// aren't known yet, and don't matter.
+// The room that a number's note takes on a page, which is 0 if it needs none.
 pub fn Notes.height(self, number: Int, strip: Strip) -> Size {
-  height_of(@lines(@citations(number, strips: [], strip: strip)))
+  line_count = @wrap(@elsewhere(number, strip)).sum(reading => match reading {
+    :same_line(_) => 0
+    :new_lines(lines) => lines.size
+  })
+
+  height_of(line_count)
 }
 
-fn height_of(lines: [Text]) -> Size {
-  if lines.is_empty() { 0 } else { lines.size * Face.body.line_height + note_gap }
+fn height_of(line_count: Size) -> Size {
+  if line_count == 0 { 0 } else { line_count * Face.body.line_height + note_gap }
 }
 
 pub fn Notes.draw(self, strips: [Strip], at: Size) -> Drawn {
@@ -134,31 +150,49 @@ pub fn Notes.draw(self, strips: [Strip], at: Size) -> Drawn {
     drawn.shapes.push(
       "<g class=\"note\">\n{badge.draw(note.number, 0, drawn.height)}{labels}</g>\n"
     )
-    drawn.height += height_of(lines)
+    drawn.height += height_of(lines.size)
   }
 
   drawn
 }
 
-// Wraps between readings, and inside one only if it's too long for a line.
-fn Notes.lines(self, citations: [Citation]) -> List<Text> {
-  var lines = List<Text>(), used = 0
-  for at, citation in citations {
-    reading = @chart.reading(citation.place)
+// Decides where each of these cards' readings goes. It leaves room after each for any page number.
+fn Notes.wrap(self, places: [Place]) -> List<Wrapped> {
+  var wrapped = List<Wrapped>(), used = 0
+  for at, place in places {
+    reading = @chart.reading(place)
     width = Face.body.width(reading)
     if at > 0 and used + width <= @reading_width {
-      lines[lines.size - 1].add(" {reading}")
       used += width
+      wrapped.push(:same_line(reading))
     } else {
-      lines.append(
-        if width <= @reading_width { [reading] } else { Face.body.wrap(reading, @reading_width) }
-      )
+      lines: List<Text> = if width <= @reading_width {
+        [reading]
+      } else {
+        Face.body.wrap(reading, @reading_width)
+      }
+
       used = Face.body.width(lines[lines.size - 1])
+      wrapped.push(:new_lines(lines))
+    }
+
+    used += @page_number_width
+  }
+
+  wrapped
+}
+
+// Words a note, with each reading's page after it.
+fn Notes.lines(self, citations: [Citation]) -> List<Text> {
+  var lines = List<Text>()
+  for at, reading in take @wrap(citations.map(citation => citation.place)) {
+    match take reading {
+      :same_line(text) => lines[lines.size - 1].add(" {text}")
+      :new_lines(more) => lines.append(more)
     }
 
     separator = if at < citations.size - 1 { " ·" } else { "" }
-    lines[lines.size - 1].add(" (p. {citation.page_number}){separator}")
-    used += @page_number_width
+    lines[lines.size - 1].add(" (p. {citations[at].page_number}){separator}")
   }
 
   lines
