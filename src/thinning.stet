@@ -9,7 +9,7 @@ spec fn share_a_gutter(one: Ribbon, other: Ribbon) -> Bool {
 }
 
 // Makes each curve thin enough for all of its lanes.
-pub fn thinned(strands: [Strand], gutters: [Gutter]) -> List<Strand> {
+pub fn thinned(take strands: List<Strand>, gutters: [Gutter]) -> List<Strand> {
   // Nothing else changes, and nothing gets thicker, so ribbons stay apart in their gaps.
   claim result.size == strands.size and every at, strand in strands {
     thickness = result[at].stroke.thickness
@@ -34,12 +34,11 @@ pub fn thinned(strands: [Strand], gutters: [Gutter]) -> List<Strand> {
     for book in gold.ribbon.from.book..gold.ribbon.to.book { limits[book] = thickness }
   }
 
-  strands.map(strand => {
-    Strand {
-      ..strand,
-      stroke: Stroke { ..strand.stroke, thickness: thickness_in(strand, gutters, limits) },
-    }
-  })
+  for edit strand in strands {
+    strand.stroke.thickness = thickness_in(strand, gutters, limits)
+  }
+
+  strands
 }
 
 fn thickness_in(strand: Strand, gutters: [Gutter], limits: [Thickness]) -> Int {
