@@ -1,18 +1,13 @@
 // These tests run the real main on a simulated machine.
 import server/scenarios { CommandResult, check_all_or_nothing, read_file, run_command }
+import ./scenes/machine {
+  all_files, clear_after_one, doublet_pages, file_names, old_page, own_drawing, pages_of,
+  write_old_pages,
+}
+import ./scenes/outlines { doublet, five_books, galilee, lake, level_outline, one_row }
+import ./scenes/svg_reader { badges, card_counts, first_text, is_before, notes_in, stubs_in }
 
-const lake = """
-  title: By the lake
-  [Matthew]
-  8:23-27 | Calming the storm | storm
-  13:1-9  | The sower         | sower
-  [Mark]
-  4:1-9   | The sower         | sower
-  4:26-29 | The growing seed
-  4:35-41 | Calming the storm | storm
-  """
-
-fn with_tool(scene: fn()) {
+pub fn with_tool(scene: fn()) {
   scenarios.run(main, autostart: false, files: [("lake", lake)], scene)
 }
 
@@ -59,10 +54,6 @@ test "a handout with two curves in lanes is drawn byte for byte as it has been" 
   })
 }
 
-fn is_before(svg: Str, first: Str, second: Str) -> Bool {
-  svg.cut_text(">{first}</text>").1 is some(rest) and rest.contains(">{second}</text>")
-}
-
 test "chooses the column order, unless it's told to keep it" with scenarios {
   input = "[A]\n1 | | x\n[B]\n1 | | y\n[C]\n1 | | x\n2 | | y"
   with_tool(() => {
@@ -106,30 +97,6 @@ test "the legend only mentions a lesson if there is one" with scenarios {
   })
 }
 
-// Lists the references on the cards that have a number, each with that number.
-fn badges(svg: Str) -> Text {
-  var found = List<Text>()
-  for card in svg.split_text("<g class=\"episode ") {
-    (_, some(rest)) = card.cut_text("</g>").0.cut_text("class=\"badge\"") else continue
-    found.push("{first_text(card)}={first_text(rest)}")
-  }
-
-  found.join(" ")
-}
-
-fn first_text(svg: Str) -> Str {
-  svg.cut_text("</text>").0.cut_last('>').1 else panic("it has text")
-}
-
-// Eight tags curve past the middle book.
-fn five_books() -> Text {
-  ["abxcd", "efxgh", "x", "dcxba", "hgxfe"]
-    .map(book => {
-      "[{book}]\n" + book.char_list().map(tag => "{tag} | | {tag}\n").join("")
-    })
-    .join("")
-}
-
 test "numbers the cards of each tag that has a curve, whatever the lesson" with scenarios {
   input = five_books()
   arguments = each("- --keep-order", "- --keep-order --lesson a --lesson g")
@@ -139,8 +106,6 @@ test "numbers the cards of each tag that has a curve, whatever the lesson" with 
   })
 }
 
-const galilee: Str = embed "../examples/galilee.txt"
-
 test "numbers go by the columns as they're drawn, and not as they were typed" with scenarios {
   with_tool(() => {
     luke = "4:16-30=1 4:38-39=2 5:17-26=3 8:4-8=4"
@@ -149,16 +114,6 @@ test "numbers go by the columns as they're drawn, and not as they were typed" wi
     expect badges(run_command("-", input: galilee).stdout) == "{luke} {mark} {matthew}"
   })
 }
-
-const doublet = """
-  [Mark]
-  8:11-13 | Asking for a sign | sign
-  8:14-21 | The yeast | yeast
-  [Matthew]
-  12:38-42 | The sign of Jonah | sign
-  16:1-4 | Asking for a sign | sign
-  16:5-12 | The yeast | yeast
-  """
 
 test "both tellings of a doublet show its number" with scenarios {
   with_tool(() => {
@@ -175,16 +130,6 @@ test "a long reference is whole beside its number" with scenarios {
     expect badges(run_command("- --keep-order", input: input).stdout) == "{long}=1 q=2 p=1 q=2"
   })
 }
-
-const level_outline = """
-  [Mark]
-  4:1-9 | The sower | sower
-  4:26-29 | The growing seed
-  4:35-41 | Calming the storm | storm
-  [Luke]
-  8:4-8 | The sower | sower
-  8:22-25 | Calming the storm | storm
-  """
 
 test "a handout with no curves has no badge" with scenarios {
   with_tool(() => {
@@ -396,17 +341,6 @@ test "a page is never saved over the outline, but may be named after it" with sc
   })
 }
 
-// Runs a command whose --out is `out`, checks what it prints, and returns the pages.
-fn pages_of(options: Str, outline: Str, printed: Str) -> List<Text> {
-  run = run_command("- -o out {options}", input: outline)
-  expect run.exit_code == 0 and run.stdout == printed
-  count = printed.count("\n")
-  expect read_file("out-{count + 1}.svg") is none
-  List.filled_by(count, at => read_file("out-{at + 1}.svg") else panic("every page is saved"))
-}
-
-fn card_counts(pages: [Text]) -> List<Int> { pages.map(svg => svg.count("class=\"episode ")) }
-
 fn storm_pages() -> List<Text> {
   pages_of("--paper letter --rows 8", galilee, "out-1.svg\nout-2.svg (lesson)\nout-3.svg\n")
 }
@@ -414,11 +348,6 @@ fn storm_pages() -> List<Text> {
 fn nazareth_pages() -> List<Text> {
   printed = "out-1.svg (lesson)\nout-2.svg\nout-3.svg (lesson)\n"
   pages_of("--paper a4 --rows 8 --lesson nazareth", galilee, printed)
-}
-
-fn doublet_pages() -> List<Text> {
-  printed = "out-1.svg\nout-2.svg\nout-3.svg (lesson)\n"
-  pages_of("--paper a4 --landscape --rows 1 --lesson yeast", doublet, printed)
 }
 
 fn crowded_page() -> Text {
@@ -515,33 +444,12 @@ test "pages for a missing folder make no file or folder" with scenarios {
   })
 }
 
-// Lists the stubs in the chart as up or down, with gold ones marked.
-fn stubs_in(svg: Str) -> Text {
-  var found = List<Text>()
-  for line in svg.cut_text("class=\"legend\"").0.lines() {
-    path = line.strip_prefix("<path class=\"stub\" d=\"M") else continue
-    heights = path.split_text(" L").map(corner => corner.words().get(1)?.to_int() else panic("y"))
-    color = if line.contains("#f2b705") { "gold " } else { "" }
-    found.push(color + if heights[4] < heights[0] { "up" } else { "down" })
-  }
-
-  found.join(", ")
-}
-
 test "a curve between pages is a stub at each end, and nothing in between" with scenarios {
   with_tool(() => {
     expect storm_pages().map(svg => stubs_in(svg)) == ["down, down, down", "up, up", "up"]
     expect nazareth_pages().map(svg => stubs_in(svg))
       == ["gold down, down, down", "up, up", "gold up"]
     expect doublet_pages().map(svg => stubs_in(svg)) == ["down", "up", ""]
-  })
-}
-
-// Lists each note as its number, and then its lines.
-fn notes_in(svg: Str) -> List<Text> {
-  groups = svg.cut_text("class=\"legend\"").0.split_text("<g class=\"note\">").list()
-  groups[1..].map(group => {
-    group.lines().filter(line => line.starts_with("<text")).map(line => first_text(line)).join(" ")
   })
 }
 
@@ -608,35 +516,6 @@ const eleven_rows = """
   9:18-21 | Peter's confession | confession
   9:28-36 | The transfiguration | mountain
   """
-
-const one_row = "[Mark]\n4:35-41 | The storm | storm\n[Luke]\n8:22-25 | The storm | storm\n"
-
-// This starts as the pages that teachers have already saved do.
-const old_page = """
-  <svg xmlns="http://www.w3.org/2000/svg" width="210mm" height="297mm" viewBox="0 0 633 895" font-family="Arial, Helvetica, 'Liberation Sans', sans-serif" fill="#22282f">
-  <title>Last week</title>
-  </svg>
-
-  """
-
-const own_drawing = """
-  <svg xmlns="http://www.w3.org/2000/svg" width="210mm" height="297mm" viewBox="0 0 210 297">
-  <title>Map of Galilee</title>
-  </svg>
-
-  """
-
-fn write_old_pages(names: Str) {
-  for name in names.words() { scenarios.write_file(name, old_page) }
-}
-
-fn all_files() -> Map<Text, List<u8>> { scenarios.main_host().edit_disk(disk => copy disk.files) }
-fn file_names() -> Text { all_files().keys().sorted().join(" ") }
-
-// Saves one page, so the leftovers start at 2.
-fn clear_after_one(out: Str = "talk.svg") -> CommandResult {
-  run_command("- --paper a4 --clear-old -o {out}", input: one_row)
-}
 
 test "--clear-old removes the pages of a longer run, and nothing else" with scenarios {
   others = "talk-13.svg talk-04.svg talk.svg talks-4.svg talk-4.svg.bak"
