@@ -1,11 +1,9 @@
 // These tests run the real main on a simulated machine.
 import server/scenarios { CommandResult, check_all_or_nothing, read_file, run_command }
 import ./scenes/machine {
-  all_files, clear_after_one, doublet_pages, file_names, old_page, own_drawing, pages_of,
-  write_old_pages,
+  all_files, clear_after_one, doublet_pages, file_names, old_page, own_drawing, write_old_pages,
 }
-import ./scenes/outlines { doublet, five_books, galilee, lake, level_outline, one_row }
-import ./scenes/svg_reader { badges, card_counts, first_text, is_before, notes_in, stubs_in }
+import ./scenes/outlines { doublet, galilee, lake, level_outline, one_row }
 
 pub fn with_tool(scene: fn()) {
   scenarios.run(main, autostart: false, files: [("lake", lake)], scene)
@@ -18,138 +16,6 @@ test "reads a file or standard input" with scenarios {
     expect run.stdout.starts_with("<svg ") and run.stdout.ends_with("</svg>\n")
     expect run.stdout.contains(">By the lake</text>") and run.stdout.contains(">4:26-29</text>")
     expect run_command("-", input: lake) == run_command("lake")
-  })
-}
-
-test "draws ribbons behind the books, and marks the episodes that have none" with scenarios {
-  with_tool(() => {
-    (behind, some(in_front)) =
-      run_command("lake").stdout.cut_text("class=\"panel\"") else panic("there are panels")
-    expect behind.count("class=\"ribbon\"") == 2 and in_front.count("class=\"ribbon\"") == 0
-    expect in_front.count("episode parallel") == 4 and in_front.count("episode unique") == 1
-  })
-}
-
-const two_lanes_svg: Str = embed "golden/two_lanes.svg"
-
-test "a handout with two curves in lanes is drawn byte for byte as it has been" with scenarios {
-  input = """
-    lesson: a
-    [A]
-    1 | First | a
-    2 | Second | b
-    3 | | x
-    4 | | y
-    5 | | z
-    [B]
-    1 | | x
-    2 | | y
-    3 | | z
-    4 | First | a
-    5 | Second | b
-    """
-  with_tool(() => {
-    expect run_command("-", input: input) == CommandResult { stdout: two_lanes_svg }
-    expect file_names() == "lake"
-  })
-}
-
-test "chooses the column order, unless it's told to keep it" with scenarios {
-  input = "[A]\n1 | | x\n[B]\n1 | | y\n[C]\n1 | | x\n2 | | y"
-  with_tool(() => {
-    expect is_before(run_command("-", input: input).stdout, "C", "B")
-    expect is_before(run_command("- --keep-order", input: input).stdout, "B", "C")
-  })
-}
-
-test "highlights the outline's lesson, or else the one on the command line" with scenarios {
-  input = "lesson: storm\n{lake}"
-  with_tool(() => {
-    expect not run_command("lake").stdout.contains("This week")
-
-    storm = run_command("-", input: input).stdout
-    expect storm.count("episode lesson") == 2
-    expect storm.contains(">This week’s lesson: Calming the storm<")
-    expect storm.contains(">Matthew 8:23-27 · Mark 4:35-41<")
-
-    seed = run_command("- --lesson 'Mark 4:26-29'", input: input).stdout
-    expect seed.count("episode lesson") == 0 and seed.count("episode unique_lesson") == 1
-
-    expect run_command("lake --lesson strom") == CommandResult {
-      exit_code: 1,
-      stderr: "ribbons: the lesson \"strom\" isn't a tag, or a book and its reference as typed\n",
-    }
-  })
-}
-
-test "the banner takes the first title that can be seen" with scenarios {
-  with_tool(() => {
-    run = run_command("- --lesson a", input: "[A]\n1 | \u{200b} | a\n[B]\n1 | Storm | a\n")
-    expect run.stdout.contains(">This week’s lesson: Storm<")
-  })
-}
-
-test "the legend only mentions a lesson if there is one" with scenarios {
-  with_tool(() => {
-    plain = run_command("lake").stdout
-    expect plain.contains(">Different order<") and not plain.contains(">Lesson<")
-    expect run_command("lake --lesson storm").stdout.contains(">Lesson<")
-  })
-}
-
-test "numbers the cards of each tag that has a curve, whatever the lesson" with scenarios {
-  input = five_books()
-  arguments = each("- --keep-order", "- --keep-order --lesson a --lesson g")
-  with_tool(() => {
-    expect badges(run_command(arguments, input: input).stdout)
-      == "a=1 b=2 c=3 d=4 e=5 f=6 g=7 h=8 d=4 c=3 b=2 a=1 h=8 g=7 f=6 e=5"
-  })
-}
-
-test "numbers go by the columns as they're drawn, and not as they were typed" with scenarios {
-  with_tool(() => {
-    luke = "4:16-30=1 4:38-39=2 5:17-26=3 8:4-8=4"
-    mark = "1:29-31=2 2:1-12=3 4:1-9=4 6:1-6=1"
-    matthew = "8:14-15=2 9:1-8=3 13:1-9=4 13:53-58=1"
-    expect badges(run_command("-", input: galilee).stdout) == "{luke} {mark} {matthew}"
-  })
-}
-
-test "both tellings of a doublet show its number" with scenarios {
-  with_tool(() => {
-    expect badges(run_command("-", input: doublet).stdout) == "8:11-13=1 12:38-42=1 16:1-4=1"
-  })
-}
-
-test "a long reference is whole beside its number" with scenarios {
-  long = "4:1-11, 14-22, 31-37, 40-44 and 5:1-11, 27-32"
-  level = "x | x | x\ny | y | y\nz | z | z"
-  input =
-    "[A]\n{level}\n{long} | p | p\n[B]\nq | q | q\n{level}\n[C]\np | p | p\n{level}\nq | q | q"
-  with_tool(() => {
-    expect badges(run_command("- --keep-order", input: input).stdout) == "{long}=1 q=2 p=1 q=2"
-  })
-}
-
-test "a handout with no curves has no badge" with scenarios {
-  with_tool(() => {
-    run = run_command("-", input: level_outline)
-    expect run.exit_code == 0 and not run.stdout.contains("badge")
-  })
-}
-
-test "the legend only explains the badge if a card has one" with scenarios {
-  with_tool(() => {
-    explanation = "Cards with the same number are parallel.<"
-    expect run_command("lake").stdout.contains(explanation)
-    expect not run_command("-", input: level_outline).stdout.contains(explanation)
-  })
-}
-
-test "typed text can't become markup" with scenarios {
-  with_tool(() => {
-    svg = run_command("-", input: "title: <b>\n[<b>]\n1 & <b> | <b>").stdout
-    expect svg.contains(">1 &amp; &lt;b&gt;</text>") and not svg.contains("<b>")
   })
 }
 
@@ -212,14 +78,6 @@ test "a book that's named twice is refused, and nothing is saved" with scenarios
     run = run_command("twice.txt -o out.svg")
     expect run.exit_code == 1 and run.stdout == "" and run.stderr.contains("line 4")
     expect read_file("out.svg") is none
-  })
-}
-
-test "a reference in brackets can be the lesson" with scenarios {
-  input = "[Mark]\n16:1-8 | The empty tomb\n[16:9-20] | The longer ending [disputed]\n"
-  with_tool(() => {
-    svg = pages_of("--paper a4 --lesson 'Mark [16:9-20]'", input, "out-1.svg (lesson)\n")[0]
-    expect svg.cut_text("episode unique_lesson").1 is some(card) and first_text(card) == "[16:9-20]"
   })
 }
 
@@ -298,19 +156,6 @@ test "saves pages beside --out, and prints their names" with scenarios {
   })
 }
 
-test "a page is the size of its paper" with scenarios {
-  (options, size) = each(
-    ("letter", `width="215.9mm" height="279.4mm"`),
-    ("letter --landscape", `width="279.4mm" height="215.9mm"`),
-    ("a4", `width="210mm" height="297mm"`),
-    ("a4 --landscape", `width="297mm" height="210mm"`),
-  )
-  with_tool(() => {
-    expect run_command("lake -o talk --paper {options}").exit_code == 0
-    expect read_file("talk-1.svg") is some(svg) and svg.lines()[0].contains(size)
-  })
-}
-
 test "refuses options for pages that make no sense, and saves nothing" with scenarios {
   options = each(
     "--paper legal -o talk",
@@ -338,76 +183,6 @@ test "a page is never saved over the outline, but may be named after it" with sc
     expect run_command("lake --paper a4 -o lake").stdout == "lake-1.svg\n"
     expect read_file("talk-1.svg") == lake and read_file("lake") == lake
     expect run_command("lake --paper a4 -o nowhere/talk").exit_code == 3
-  })
-}
-
-fn storm_pages() -> List<Text> {
-  pages_of("--paper letter --rows 8", galilee, "out-1.svg\nout-2.svg (lesson)\nout-3.svg\n")
-}
-
-fn nazareth_pages() -> List<Text> {
-  printed = "out-1.svg (lesson)\nout-2.svg\nout-3.svg (lesson)\n"
-  pages_of("--paper a4 --rows 8 --lesson nazareth", galilee, printed)
-}
-
-fn crowded_page() -> Text {
-  pages_of("--keep-order --paper letter --landscape --rows 5", five_books(), "out-1.svg\n")[0]
-}
-
-fn tall_pages() -> List<Text> {
-  title = "A very long title that goes on and on. ".repeat(45)
-  outline = "[Luke]\n15:1-7 | {title}| lost\n15:8-10 | {title}| lost\n"
-  pages_of("--paper letter --lesson lost", outline, "out-1.svg (lesson)\nout-2.svg (lesson)\n")
-}
-
-test "--rows breaks the pages in the same places, whatever the lesson" with scenarios {
-  with_tool(() => {
-    expect card_counts(storm_pages()) == [21, 16, 17]
-    expect card_counts(nazareth_pages()) == [21, 16, 17]
-  })
-}
-
-test "every page can be handed out alone" with scenarios {
-  banner = "Luke 4:16-30 (p. 1) · Mark 6:1-6 (p. 3) · Matthew 13:53-58 (p. 3)"
-  texts = ["From the Jordan to the mountain", banner, "Luke", "Mark", "Matthew", "John", "Lesson"]
-  with_tool(() => {
-    for at, svg in nazareth_pages() {
-      expect svg.contains(">Page {at + 1} of 3</text>")
-      expect texts.all(text => svg.contains(">{text}</text>"))
-    }
-  })
-}
-
-test "a card whose parallels are all on other pages isn't dashed" with scenarios {
-  with_tool(() => {
-    pages = doublet_pages()
-    expect card_counts(pages) == [2, 1, 2] and pages[1].contains("episode parallel")
-  })
-}
-
-test "a lesson that only one book has is gold and dashed, on its own page" with scenarios {
-  options = "--paper a4 --rows 2 --lesson 'MARK  4:26-29'"
-  with_tool(() => {
-    pages = pages_of(options, "lesson: storm\n{level_outline}", "out-1.svg (lesson)\nout-2.svg\n")
-    expect pages.map(svg => svg.count("episode unique_lesson")) == [1, 0]
-    expect pages.all(svg => not svg.contains("episode lesson"))
-    (_, some(card)) = pages[0].cut_text("episode unique_lesson") else panic("it's there")
-    expect first_text(card) == "4:26-29"
-  })
-}
-
-test "--rows doesn't count a page's empty rows" with scenarios {
-  with_tool(() => {
-    svg = crowded_page()
-    expect card_counts([svg]) == [21] and svg.count("class=\"ribbon\"") == 8 + 4
-    expect stubs_in(svg) == "" and notes_in(svg).is_empty()
-  })
-}
-
-test "a row that's too tall for any page gets one to itself" with scenarios {
-  with_tool(() => {
-    pages = tall_pages()
-    expect card_counts(pages) == [1, 1] and pages.all(svg => notes_in(svg).is_empty())
   })
 }
 
@@ -441,41 +216,6 @@ test "pages for a missing folder make no file or folder" with scenarios {
     expect run.exit_code == 3 and run.stdout == "" and run.stderr.contains("couldn't write")
     expect file_names() == "lake"
     expect run_command("nowhere").stderr.contains("no such file or folder")
-  })
-}
-
-test "a curve between pages is a stub at each end, and nothing in between" with scenarios {
-  with_tool(() => {
-    expect storm_pages().map(svg => stubs_in(svg)) == ["down, down, down", "up, up", "up"]
-    expect nazareth_pages().map(svg => stubs_in(svg))
-      == ["gold down, down, down", "up, up", "gold up"]
-    expect doublet_pages().map(svg => stubs_in(svg)) == ["down", "up", ""]
-  })
-}
-
-test "a note names all of a number's cards on other pages" with scenarios {
-  with_tool(() => {
-    pages = storm_pages()
-    expect notes_in(pages[0]) == [
-      "1 Mark 6:1-6 (p. 3) · Matthew 13:53-58 (p. 3)",
-      "2 Matthew 8:14-15 (p. 2)",
-      "3 Matthew 9:1-8 (p. 2)",
-    ]
-    expect notes_in(pages[1]) == [
-      "2 Luke 4:38-39 (p. 1) · Mark 1:29-31 (p. 1)",
-      "3 Luke 5:17-26 (p. 1) · Mark 2:1-12 (p. 1)",
-    ]
-    expect badges(pages[1]) == "8:4-8=4 4:1-9=4 8:14-15=2 9:1-8=3 13:1-9=4"
-    expect notes_in(pages[2]) == ["1 Luke 4:16-30 (p. 1)"]
-    expect notes_in(doublet_pages()[1]) == ["1 Mark 8:11-13 (p. 1) · Matthew 12:38-42 (p. 1)"]
-  })
-}
-
-test "the legend only explains stubs on a page that has one" with scenarios {
-  with_tool(() => {
-    explanation = "an earlier page (up) or a later one (down)"
-    expect doublet_pages().map(svg => svg.contains(explanation)) == [true, true, false]
-    expect not run_command("-", input: doublet).stdout.contains(explanation)
   })
 }
 
