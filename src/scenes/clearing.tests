@@ -32,7 +32,32 @@ const eleven_rows = """
   9:28-36 | The transfiguration | mountain
   """
 
-type Stop = failed_call | kill | power_cut
+// What stops a run. A power cut's seed chooses which unsynced changes are lost.
+type Stop = denied(name: Text) | failed_call | kill | power_cut(seed: Int)
+
+// Runs --clear-old until that stops it, and then puts the machine back in working order. A fault
+// comes after so many `steps` on the disk, but a file is denied from the start.
+fn clear_until(stop: Stop, steps: Int = 0) -> CommandResult {
+  scenarios.main_host().edit_disk(disk => match stop {
+    :denied(name) => disk.denied = [name]
+    :failed_call => disk.failing_calls = [steps]
+    :kill => disk.snapshot_at = steps
+    :power_cut(_) => disk.power_loss_after = steps
+  })
+
+  run = clear_after_one()
+  scenarios.main_host().edit_disk(disk => match stop {
+    :denied(_) => disk.denied = []
+    :failed_call => disk.failing_calls = []
+    :kill => {
+      disk = disk.at_snapshot()
+      disk.snapshot_at = -1
+    }
+    :power_cut(seed) => disk.restart(seed)
+  })
+
+  run
+}
 
 // A run that finishes.
 
@@ -120,8 +145,7 @@ test "a power cut doesn't bring back the pages that were removed" with scenarios
 test "--clear-old removes nothing if it can't look at a leftover" with scenarios {
   with_tool(() => {
     write_old_pages("talk-2.svg talk-3.svg talk-4.svg")
-    scenarios.main_host().edit_disk(disk => { disk.denied = ["talk-3.svg"] })
-    expect clear_after_one() == CommandResult {
+    expect clear_until(:denied("talk-3.svg")) == CommandResult {
       exit_code: 3,
       stdout: "talk-1.svg\n",
       stderr: "ribbons: couldn't clear away the old pages: \"./talk-3.svg\": access is denied\n",
@@ -134,11 +158,8 @@ test "--clear-old removes nothing if it can't look at a leftover" with scenarios
 test "the same command finishes what a stopped --clear-old began" with scenarios {
   with_tool(() => {
     for number in 1..=8 { write_old_pages("talk-{number}.svg") }
-    scenarios.main_host().edit_disk(disk => { disk.denied = ["talk-4.svg"] })
-    expect clear_after_one().exit_code == 3
-    expect clear_after_one().exit_code == 3
-
-    scenarios.main_host().edit_disk(disk => { disk.denied = [] })
+    expect clear_until(:denied("talk-4.svg")).exit_code == 3
+    expect clear_until(:denied("talk-4.svg")).exit_code == 3
     expect clear_after_one().exit_code == 0
     expect file_names() == "lake talk-1.svg"
   })
@@ -156,10 +177,7 @@ test "whichever file operation fails, --clear-old names just what it removed" wi
     var stopped_at = List<(Text, Text)>()
     for working_calls in 0..80 {
       write_old_pages("talk-1.svg talk-2.svg talk-3.svg")
-      scenarios.main_host().edit_disk(disk => { disk.failing_calls = [working_calls] })
-      run = clear_after_one()
-      scenarios.main_host().edit_disk(disk => { disk.failing_calls = [] })
-
+      run = clear_until(:failed_call, working_calls)
       left = ["2", "3"].filter(number => read_file("talk-{number}.svg") == old_page).join(" ")
       if run.stdout != "" {
         expect read_file("talk-1.svg") is some(svg) and svg.contains("Mark")
@@ -178,8 +196,7 @@ test "whichever file operation fails, --clear-old names just what it removed" wi
 }
 
 test "wherever --clear-old stops, the next run removes just the rest" with scenarios {
-  stop = each(Stop.all)
-  seed = if stop is :power_cut { each(0..8) } else { 0 }
+  stop = each([Stop.failed_call, :kill] + List.filled_by(8, seed => Stop.power_cut(seed)))
   with_tool(() => {
     // The count goes on past 4 and 6, and ends at 8.
     scenarios.write_file("talk-4.svg", own_drawing)
@@ -187,22 +204,7 @@ test "wherever --clear-old stops, the next run removes just the rest" with scena
     var stopped_with = Set<Int>()
     for steps in 0..100 {
       write_old_pages("talk-1.svg talk-2.svg talk-3.svg talk-5.svg talk-7.svg")
-      scenarios.main_host().edit_disk(disk => match stop {
-        :failed_call => disk.failing_calls = [steps]
-        :kill => disk.snapshot_at = steps
-        :power_cut => disk.power_loss_after = steps
-      })
-
-      _ = clear_after_one()
-      scenarios.main_host().edit_disk(disk => match stop {
-        :failed_call => disk.failing_calls = []
-        :kill => {
-          disk = disk.at_snapshot()
-          disk.snapshot_at = -1
-        }
-        :power_cut => disk.restart(seed)
-      })
-
+      _ = clear_until(stop, steps)
       stopped_with.add([2, 3, 5, 7].count(number => all_files().has("talk-{number}.svg")))
       expect clear_after_one().exit_code == 0
       expect file_names() == "lake talk-1.svg talk-4.svg talk-6.svg/kept.svg talk-9.svg"

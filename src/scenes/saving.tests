@@ -4,6 +4,16 @@ import ../main { with_tool }
 import ./machine { doublet_pages, file_names, old_page, write_old_pages }
 import ./outlines { doublet, level_outline }
 
+// Saves the doublet's three pages as full-1.svg and so on, with room for only the first.
+fn fill_the_disk(more_options: Str = "") {
+  first = doublet_pages()[0]
+  scenarios.main_host().edit_disk(disk => { disk.free_bytes = first.size * 3 / 2 })
+  options = "--paper a4 --landscape --rows 1 --lesson yeast {more_options}"
+  run = run_command("- {options} -o full", input: doublet)
+  expect run.exit_code == 3 and run.stdout == "full-1.svg\n"
+  expect read_file("full-1.svg") == first and read_file("full-2.svg") is none
+}
+
 test "saves pages beside --out, and prints their names" with scenarios {
   (out, name) = each(
     ("talk.svg", "talk-1.svg"),
@@ -35,23 +45,13 @@ test "whatever fails, a handout is saved whole or not at all" with scenarios {
 }
 
 test "if the disk fills up, it names the pages that it saved" with scenarios {
-  with_tool(() => {
-    first = doublet_pages()[0]
-    scenarios.main_host().edit_disk(disk => { disk.free_bytes = first.size * 3 / 2 })
-    run = run_command("- --paper a4 --landscape --rows 1 --lesson yeast -o full", input: doublet)
-    expect run.exit_code == 3 and run.stdout == "full-1.svg\n"
-    expect read_file("full-1.svg") == first and read_file("full-2.svg") is none
-  })
+  with_tool(() => fill_the_disk())
 }
 
 test "if the disk fills up before the last page, --clear-old removes nothing" with scenarios {
   with_tool(() => {
-    first = doublet_pages()[0]
     write_old_pages("full-4.svg")
-    scenarios.main_host().edit_disk(disk => { disk.free_bytes = first.size * 3 / 2 })
-    options = "--paper a4 --landscape --rows 1 --lesson yeast --clear-old"
-    run = run_command("- {options} -o full", input: doublet)
-    expect run.exit_code == 3 and run.stdout == "full-1.svg\n"
+    fill_the_disk("--clear-old")
     expect read_file("full-4.svg") == old_page
   })
 }
