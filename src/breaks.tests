@@ -1,18 +1,6 @@
 import ./handout { Handout }
-import ./lesson { Lesson }
-import ./numbers
 import ./parts
-import ./rows
-import ./samples { Letter, books_of, generated_books }
-
-fn handout_of(books: [Book]) -> Handout {
-  found = ribbons.find(books)
-  row_of = rows.assign(books, found)
-  curves = rows.curves(found, row_of)
-  chart =
-    charts.lay_out(books, row_of, routes.gaps_needed(books, curves), numbers.assign(books, curves))
-  Handout { title: "", books, ribbons: found, lesson: Lesson {}, chart }
-}
+import ./samples { Letter, books_of, generated_books, handout_of }
 
 // They're narrow, so that many notes wrap.
 fn notes_of(whole: Handout) -> Notes { Notes.new(whole.chart, 300) }

@@ -1,16 +1,11 @@
-import ./rows
-import ./samples { books_of }
+import ./samples { books_of, handout_of }
 
 // Shows each episode's number, or a dot if it has none.
 fn numbered(words: Str) -> Text {
-  books = books_of(words)
-  found = ribbons.find(books)
-  numbers = assign(books, rows.curves(found, rows.assign(books, found)))
-  books
-    .map(book => {
-      book.episodes
-        .map(episode => if numbers.get(episode.tag) is some(n) { "{n}" } else { "." })
-        .join("")
+  columns = handout_of(books_of(words)).chart.columns
+  columns
+    .map(column => {
+      column.cards.map(card => if card.number is some(n) { "{n}" } else { "." }).join("")
     })
     .join(" ")
 }

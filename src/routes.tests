@@ -1,5 +1,4 @@
-import ./rows
-import ./samples { books_of }
+import ./samples { books_of, handout_of }
 
 fn card_at(top: Int) -> Card { Card { top, height: 44, reference: "1", title_lines: [] } }
 
@@ -32,9 +31,8 @@ test "as many tags as there are gaps each get their own" {
 }
 
 fn gaps_for(words: Str) -> Int {
-  books = books_of(words)
-  found = ribbons.find(books)
-  gaps_needed(books, rows.curves(found, rows.assign(books, found)))
+  whole = handout_of(books_of(words))
+  gaps_needed(whole.books, whole.ribbons.filter(ribbon => not whole.chart.is_level(ribbon)))
 }
 
 test "a gap is needed for each tag that curves past the most crowded book" {

@@ -1,4 +1,6 @@
-// Short ways to write books in tests, and a plain way to compare two.
+// Short ways to write books and handouts in tests, and a plain way to compare two books.
+import ./handout { Handout }
+import ./outline { Outline }
 import ./story { Book, Episode }
 
 // Each word is a book, and each letter is an episode with that tag. A dot has no tag.
@@ -28,6 +30,11 @@ pub fn generated_books(drawn: [List<Letter>]) -> List<Book> {
   })
 
   books_of(words.join(" "))
+}
+
+// The books keep their order, and there's no lesson.
+pub fn handout_of(books: [Book]) -> Handout {
+  handout.compose(Outline { books }, lesson_names: [], keep_order: true)
 }
 
 // The length of the longest run of tags that both books have in the same order.
