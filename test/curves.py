@@ -7,7 +7,8 @@ from pathlib import Path
 
 import pages
 import pictures
-from pictures import GOLD_RIBBON, Episode, box_of, of_class
+from pictures import GOLD_RIBBON, Episode, box_of, crowded_outline, of_class, small_outline
+from support.program import draw_pages, draw_picture
 
 LONGEST_OVERLAP = 100
 MOST_CURVES = 16  # at one height between two columns
@@ -114,14 +115,14 @@ def check_chart(chart, cards):
 
 
 def check_picture(books, lesson, *options):
-    *_, chart, _ = pictures.draw(books, lesson, options)
+    *_, chart, _ = draw_picture(books, lesson, options)
     return check_chart(chart, pictures.read_cards(chart, books))
 
 
 # Returns that count for each page.
 def check_pages(books, lesson, paper, *options, most_rows=1000):
-    *_, chart, _ = pictures.draw(books, lesson, options)
-    drawn = pages.draw_pages(books, lesson, [*options, "--paper", paper, "--rows", str(most_rows)])
+    *_, chart, _ = draw_picture(books, lesson, options)
+    drawn = draw_pages(books, lesson, [*options, "--paper", paper, "--rows", str(most_rows)])
     pages.read_cards(drawn, books, pictures.read_cards(chart, books))
     return [check_chart(page.chart, list(page.cards)) for page in drawn]
 
@@ -174,31 +175,36 @@ def check_at_random(rng, books):
     return check_picture(books, lesson, "--keep-order")
 
 
-far = outline_of([*"ab", *range(40)], [*range(40), *"ab"])
-assert pictures.check(far, ["a"]) == 40 and check_picture(far, ["a"]) == 2
+def main():
+    far = outline_of([*"ab", *range(40)], [*range(40), *"ab"])
+    assert pictures.check(far, ["a"]) == 40 and check_picture(far, ["a"]) == 2
 
-near = outline_of([*"ab", *range(5)], [*range(5), *"ab"])
-assert pages.check(near, ["a", "b"], "a4", False, None) == 1
-assert check_pages(near, ["a", "b"], "a4") == [2]
+    near = outline_of([*"ab", *range(5)], [*range(5), *"ab"])
+    assert pages.check(near, ["a", "b"], "a4", False, None) == 1
+    assert check_pages(near, ["a", "b"], "a4") == [2]
 
-gospels = read_gospels()
-pictures.check(gospels, ["cleansing the temple"])
-assert check_picture(gospels, ["cleansing the temple"]) <= 14
-check_pages(gospels, ["the lord's prayer"], "a4")
+    gospels = read_gospels()
+    pictures.check(gospels, ["cleansing the temple"])
+    assert check_picture(gospels, ["cleansing the temple"]) <= 14
+    check_pages(gospels, ["the lord's prayer"], "a4")
 
-# A crowd of curves crosses on the first page, between the stubs of y and z.
-for half in 2, 4, 6, 8, 9, 15:
-    tags = [*range(half), "m", "n", *range(half, 2 * half)]
-    mirrored = [*tags[: half + 1 : -1], "m", "n", *tags[half - 1 :: -1]]
-    tellings = ["y", *tags, *"abcz"], ["z", *mirrored, *"abcy"], "mn", "mn", "mn"
-    books, lesson, rows = outline_of(*tellings, title=""), ["0", "y"], len(tags) + 4
-    assert pages.check(books, lesson, "a4", False, rows, "--keep-order") == 2
-    assert check_pages(books, lesson, "a4", "--keep-order", most_rows=rows) == [2 * half, 0]
+    # A crowd of curves crosses on the first page, between the stubs of y and z.
+    for half in 2, 4, 6, 8, 9, 15:
+        tags = [*range(half), "m", "n", *range(half, 2 * half)]
+        mirrored = [*tags[: half + 1 : -1], "m", "n", *tags[half - 1 :: -1]]
+        tellings = ["y", *tags, *"abcz"], ["z", *mirrored, *"abcy"], "mn", "mn", "mn"
+        books, lesson, rows = outline_of(*tellings, title=""), ["0", "y"], len(tags) + 4
+        assert pages.check(books, lesson, "a4", False, rows, "--keep-order") == 2
+        assert check_pages(books, lesson, "a4", "--keep-order", most_rows=rows) == [2 * half, 0]
 
-crowds = set()
-for seed in range(25):
-    print("seed", seed)
-    rng = random.Random(seed)
-    for make in moved_outline, shuffled_outline, pictures.crowded_outline, pictures.small_outline:
-        crowds.add(check_at_random(rng, make(rng)))
-assert MOST_CURVES in crowds and max(crowds) > MOST_CURVES, crowds
+    crowds = set()
+    for seed in range(25):
+        print("seed", seed)
+        rng = random.Random(seed)
+        for make in moved_outline, shuffled_outline, crowded_outline, small_outline:
+            crowds.add(check_at_random(rng, make(rng)))
+    assert MOST_CURVES in crowds and max(crowds) > MOST_CURVES, crowds
+
+
+if __name__ == "__main__":
+    main()

@@ -11,6 +11,8 @@ import subprocess
 import sys
 from pathlib import Path
 
+from support.program import run
+
 MEASURE = """<pre id="report"></pre><script>
 const ruler = document.createElement("canvas").getContext("2d");
 ruler.font = "100px Arial, Helvetica, 'Liberation Sans', sans-serif";
@@ -75,77 +77,95 @@ SAMPLES = [
 ALPHABETS = ["!{", "}~", "Àž", "ΑΡ", "Σώ", "Ѐџ"]
 WORDS = [chr(c) * 200 for first, last in ALPHABETS for c in range(ord(first), ord(last) + 1)]
 
+LETTER, A4 = (612, 792), (595, 842)  # in points
+
 
 def skip(reason):
     Path(os.environ["SKIP_FILE"]).write_text(reason)
     sys.exit()
 
 
-def draw_outline(outline):
-    command = [os.environ["PROGRAM"], "-"]
-    return subprocess.run(command, input=outline.encode(), capture_output=True, check=True).stdout
-
-
-def draw(title="Title", book="Book", reference="1", episode="Episode"):
-    return draw_outline(f"title: {title}\nlesson: a\n[{book}]\n{reference} | {episode} | a")
+def one_card(title="Title", book="Book", reference="1", episode="Episode"):
+    return run(f"title: {title}\nlesson: a\n[{book}]\n{reference} | {episode} | a")
 
 
 # Two books have their episodes in opposite orders, so all but one of their tags get a number.
-def draw_numbered(count, reference, episode):
+def numbered_cards(count, reference, episode):
     lines = [f"{reference} | {episode} | {tag}" for tag in range(count + 1)]
-    return draw_outline("\n".join(["lesson: 0", "[A]", *lines, "[B]", *reversed(lines)]))
+    return run("\n".join(["lesson: 0", "[A]", *lines, "[B]", *reversed(lines)]))
 
 
 # The first page has a long note, which names the same episode many times.
-def draw_page(paper, title="Title", book="Book", reference="1", episode="Episode"):
+def first_page(paper, title="Title", book="Book", reference="1", episode="Episode"):
     line = f"{reference} | {episode} | a"
     outline = "\n".join([f"title: {title}\nlesson: a\n[A]", line, f"[{book}]", *[line] * 12])
-    command = [os.environ["PROGRAM"], "-", "--rows", "1", "-o", "out", "--paper", *paper.split()]
-    subprocess.run(command, input=outline.encode(), capture_output=True, check=True)
+    run(outline, ["--rows", "1", "-o", "out", "--paper", *paper.split()])
     return Path("out-1.svg").read_bytes()
+
+
+# Returns what Chromium prints. Its own sandbox won't start as root, and it only opens a file that
+# was just written.
+def browse(path, action):
+    browser = shutil.which("chromium") or skip("Chromium isn't installed")
+    flags = ["--headless", "--no-sandbox", "--disable-gpu", "--user-data-dir=profile"]
+    command = [browser, *flags, action, Path(path).resolve().as_uri()]
+    return subprocess.run(command, capture_output=True, check=True, timeout=60).stdout.decode()
+
+
+def measure(svgs):
+    start = b"<!doctype html><meta charset='utf-8'>"
+    Path("all.html").write_bytes(start + b"".join(svgs) + MEASURE.encode())
+    found = re.search('id="report">(.*?)</pre>', browse("all.html", "--dump-dom"))
+    return json.loads(html.unescape(found[1]))
 
 
 # Returns the size in points of each sheet that it takes.
 def print_page(svg):
     Path("print.svg").write_bytes(svg)
-    command = [browser, *flags, "--print-to-pdf=print.pdf", Path("print.svg").resolve().as_uri()]
-    subprocess.run(command, capture_output=True, check=True, timeout=60)
+    browse("print.svg", "--print-to-pdf=print.pdf")
     sizes = re.findall(rb"/MediaBox \[0 0 (\S+) (\S+)\]", Path("print.pdf").read_bytes())
     return [(round(float(width)), round(float(height))) for width, height in sizes]
 
 
-browser = shutil.which("chromium") or skip("Chromium isn't installed")
-fields = ["title", "book", "reference", "episode"]
-pictures = [draw(**{field: sample}) for field in fields for sample in SAMPLES]
-pictures += [draw(**{field: word}) for field in ["reference", "episode"] for word in WORDS]
+def check_text_fits():
+    fields = ["title", "book", "reference", "episode"]
+    svgs = [one_card(**{field: sample}) for field in fields for sample in SAMPLES]
+    svgs += [one_card(**{field: word}) for field in ["reference", "episode"] for word in WORDS]
 
-# With no spaces to wrap at, a title reaches as far right as the badge. Numbers have 1 to 4 digits.
-numbered = [(1, reference, episode) for reference in SAMPLES for episode in ["", *SAMPLES]]
-numbered += [(1, "1" * size, "i" * 47) for size in range(15, 25)]
-numbered += [(1000, SAMPLES[1], "")]
-pictures += [draw_numbered(*arguments) for arguments in numbered]
-paged = [draw_page("a4", **{field: sample}) for field in fields for sample in SAMPLES]
-paged += [draw_page("letter --landscape", **{field: WORDS[0]}) for field in fields]
-pictures += paged
-page = Path("page.html").resolve()
-page.write_bytes(b"<!doctype html><meta charset='utf-8'>" + b"".join(pictures) + MEASURE.encode())
+    # With no spaces to wrap at, a title reaches as far right as the badge. Numbers have 1 to 4
+    # digits.
+    numbered = [(1, reference, episode) for reference in SAMPLES for episode in ["", *SAMPLES]]
+    numbered += [(1, "1" * size, "i" * 47) for size in range(15, 25)]
+    numbered += [(1000, SAMPLES[1], "")]
+    svgs += [numbered_cards(*arguments) for arguments in numbered]
+    pages = [first_page("a4", **{field: sample}) for field in fields for sample in SAMPLES]
+    pages += [first_page("letter --landscape", **{field: WORDS[0]}) for field in fields]
+    svgs += pages
 
-# Chromium's own sandbox won't start as root, and it only opens the page that was just written.
-flags = ["--headless", "--no-sandbox", "--disable-gpu", "--user-data-dir=profile"]
-command = [browser, *flags, "--dump-dom", page.as_uri()]
-run = subprocess.run(command, capture_output=True, check=True, timeout=60)
-report = json.loads(html.unescape(re.search('id="report">(.*?)</pre>', run.stdout.decode())[1]))
-if not report["has_arial"]:
-    skip("no font with Arial's widths is installed")
-assert report["lines"] >= len(fields) * len(pictures)
-assert report["cut"] == [], report["cut"]
-assert report["badges"] == 2 * sum(count for count, *_ in numbered) + 2 * len(paged)
-assert report["notes"] == len(paged)
-assert report["covered"] == [], report["covered"]
+    report = measure(svgs)
+    if not report["has_arial"]:
+        skip("no font with Arial's widths is installed")
+    assert report["lines"] >= len(fields) * len(svgs)
+    assert report["cut"] == [], report["cut"]
+    assert report["badges"] == 2 * sum(count for count, *_ in numbered) + 2 * len(pages)
+    assert report["notes"] == len(pages)
+    assert report["covered"] == [], report["covered"]
 
-# The last is a browser that keeps margins of its own.
-assert print_page(draw_page("letter")) == [(612, 792)]
-assert print_page(draw_page("letter --landscape")) == [(792, 612)]
-assert print_page(draw_page("a4", episode=SAMPLES[2] * 9)) == [(595, 842)]
-assert print_page(draw_page("a4 --landscape")) == [(842, 595)]
-assert print_page(draw_page("a4").replace(b"margin: 0", b"margin: 30mm 10mm")) == [(595, 842)]
+
+def check_printing():
+    assert print_page(first_page("letter")) == [LETTER]
+    assert print_page(first_page("letter --landscape")) == [LETTER[::-1]]
+    assert print_page(first_page("a4", episode=SAMPLES[2] * 9)) == [A4]
+    assert print_page(first_page("a4 --landscape")) == [A4[::-1]]
+
+    # This stands for a browser that keeps margins of its own.
+    assert print_page(first_page("a4").replace(b"margin: 0", b"margin: 30mm 10mm")) == [A4]
+
+
+def main():
+    check_text_fits()
+    check_printing()
+
+
+if __name__ == "__main__":
+    main()

@@ -1,32 +1,15 @@
 #!/usr/bin/env python3
 # Has the built program put many outlines on pages, and checks the rules in NOTES.md against their
 # SVG alone, and that of the whole handout.
-import os
 import random
-import xml.etree.ElementTree as tree
-from collections import Counter, namedtuple
+from collections import Counter
 
 import pictures
 from pictures import SVG, Box, box_of, is_inside, numbers, of_class, placed_boxes
+from support.program import draw_pages, draw_picture
 
 PAPERS = {"letter": (215.9, 279.4), "a4": (210, 297)}
 BANNER = 73  # the height that two lines take
-
-# `cards` maps each of a page's cards to the same one in the whole handout.
-Page = namedtuple("Page", "svg header chart notes legend is_lesson cards")
-
-
-def draw_pages(books, lesson, options):
-    printed = pictures.run_program(books, lesson, [*options, "-o", "page"]).decode().splitlines()
-    pages = []
-    for at, line in enumerate(printed):
-        name = line.removesuffix(" (lesson)")
-        assert name == f"page-{at + 1}.svg"
-        svg = tree.parse(name).getroot()
-        os.remove(name)
-        pages.append(Page(svg, *svg[-1], name != line, {}))
-    assert os.listdir() == []
-    return pages
 
 
 def lines_of(element):
@@ -171,7 +154,7 @@ def room_for(here, whole_joins, notes):
 
 
 def check(books, lesson, paper, is_landscape, most_rows, *options):
-    *_, chart, _ = pictures.draw(books, lesson, options)
+    *_, chart, _ = draw_picture(books, lesson, options)
     whole_cards = pictures.read_cards(chart, books)
     whole_joins = pictures.read_joins(chart, whole_cards)
     options += ("--paper", paper) + ("--landscape",) * is_landscape

@@ -1,12 +1,11 @@
 #!/usr/bin/env python3
 # Gives the built program many outlines, and checks the rules in NOTES.md against the SVG alone,
 # going by the coordinates of its shapes as a reader would.
-import os
 import random
 import re
-import subprocess
-import xml.etree.ElementTree as tree
 from collections import namedtuple
+
+from support.program import draw_picture
 
 Episode = namedtuple("Episode", "reference title tag")
 Card = namedtuple("Card", "column book episode left right top bottom is_gold is_dashed number")
@@ -15,20 +14,6 @@ Box = namedtuple("Box", "left right top bottom")
 SVG = "{http://www.w3.org/2000/svg}"
 GOLD_CARD, GOLD_RIBBON, LEVEL_RIBBON = "#ffe58a", "#f2b705", "#b4cbe0"
 INK = "#22282f"
-
-
-def run_program(books, lesson, options):
-    lines = [f"lesson: {name}" for name in lesson]
-    for name, episodes in books.items():
-        lines += [f"[{name}]"] + [" | ".join(episode) for episode in episodes]
-    command = [os.environ["PROGRAM"], "-", *options]
-    run = subprocess.run(command, input="\n".join(lines).encode(), capture_output=True)
-    assert run.returncode == 0, run.stderr
-    return run.stdout
-
-
-def draw(books, lesson, options):
-    return tree.fromstring(run_program(books, lesson, options))
 
 
 def of_class(parent, name):
@@ -293,7 +278,7 @@ def check_lesson(lesson, header, cards, joins):
 
 
 def check(books, lesson, *options):
-    svg = draw(books, lesson, options)
+    svg = draw_picture(books, lesson, options)
     check_nothing_is_cropped(svg)
     *_, header, chart, legend = svg
     cards = read_cards(chart, books)
@@ -308,7 +293,7 @@ def check(books, lesson, *options):
     check_added_room(panels, cards, joins)
     check_numbers(cards, joins, legend)
     if lesson:
-        *_, plain_chart, _ = draw(books, [], options)
+        *_, plain_chart, _ = draw_picture(books, [], options)
         assert positions(chart) == positions(plain_chart)
 
     joined = {card for pair in pairs for card in pair}
