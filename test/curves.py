@@ -3,11 +3,12 @@
 import math
 import random
 from collections import defaultdict, namedtuple
-from pathlib import Path
 
 import pages
 import pictures
-from pictures import GOLD_RIBBON, Episode, box_of, crowded_outline, of_class, small_outline
+from pictures import GOLD_RIBBON, box_of, of_class
+from support.outlines import crowded_outline, moved_outline, outline_of, random_lesson
+from support.outlines import read_gospels, shuffled_outline, small_outline
 from support.program import draw_pages, draw_picture
 
 LONGEST_OVERLAP = 100
@@ -127,48 +128,9 @@ def check_pages(books, lesson, paper, *options, most_rows=1000):
     return [check_chart(page.chart, list(page.cards)) for page in drawn]
 
 
-def outline_of(*tellings, title="A title"):
-    return {
-        f"Book {number}": [Episode(f"{at + 1}", title, f"{tag}") for at, tag in enumerate(tags)]
-        for number, tags in enumerate(tellings)
-    }
-
-
-def read_gospels():
-    books = {}
-    for line in (Path(__file__).parent / "gospels.txt").read_text().splitlines():
-        if line.startswith("["):
-            episodes = books[line[1:-1]] = []
-        elif "|" in line:
-            episodes.append(Episode(*(line.split(" | ") + [""])[:3]))
-    return books
-
-
-# The first and last books have a long run in common, and up to 20 other episodes that move across
-# it, in step, in reverse or anyhow. Any books in between have the run, and few of the others.
-def moved_outline(rng):
-    run = [f"run {at}" for at in range(rng.choice([21, 21, 40]))]
-    moved = [f"moved {at}" for at in range(rng.choice([2, 3, 5, 8, 12, 15, 16, 16, 20]))]
-    order = rng.choice([moved, moved[::-1], rng.sample(moved, len(moved))])
-    early = rng.choice([0, len(moved), len(moved) // 2])
-    before, after = moved[:early], moved[early:]
-    first = before + run + after
-    last = [tag for tag in order if tag in after] + run + [tag for tag in order if tag in before]
-    between = [run + rng.sample(moved, rng.randint(0, 2)) for _ in range(rng.choice([0, 0, 1, 2]))]
-    return outline_of(first, *between, last, title=rng.choice(["", "A title"]))
-
-
-# Nearly every card has a curve, and so does the card across from it. Some are doublets.
-def shuffled_outline(rng):
-    tags = range(rng.randint(3, 30))
-    pick = rng.choice([rng.sample, rng.sample, rng.choices])
-    sizes = [rng.randint(len(tags) // 2, len(tags)) for _ in range(rng.randint(2, 4))]
-    return outline_of(*(pick(tags, k=size) for size in sizes), title=rng.choice(["", "A title"]))
-
-
 # The other scripts' checks keep gaps and stubs apart, however large the crowd.
 def check_at_random(rng, books):
-    lesson, paper = pictures.random_lesson(rng, books), rng.choice(["letter", "a4"])
+    lesson, paper = random_lesson(rng, books), rng.choice(["letter", "a4"])
     pages.check(books, lesson, paper, False, None, "--keep-order")
     pictures.check(books, lesson, "--keep-order")
     check_pages(books, lesson, paper, "--keep-order")

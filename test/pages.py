@@ -6,6 +6,8 @@ from collections import Counter
 
 import pictures
 from pictures import SVG, Box, box_of, is_inside, numbers, of_class, placed_boxes
+from support.outlines import Episode, crowded_outline, large_outline, lettered_outline
+from support.outlines import random_lesson, small_outline
 from support.program import draw_pages, draw_picture
 
 PAPERS = {"letter": (215.9, 279.4), "a4": (210, 297)}
@@ -203,31 +205,31 @@ def check(books, lesson, paper, is_landscape, most_rows, *options):
 
 def check_at_random(rng, books, *options):
     paper, is_landscape = rng.choice(list(PAPERS)), rng.random() < 0.5
-    lesson, most_rows = pictures.random_lesson(rng, books), rng.choice([None, None, 1, 3, 5, 8])
+    lesson, most_rows = random_lesson(rng, books), rng.choice([None, None, 1, 3, 5, 8])
     check(books, lesson, paper, is_landscape, most_rows, *options)
 
 
 def main():
-    five_books = pictures.lettered_outline("abxcd efxgh x dcxba hgxfe")
+    five_books = lettered_outline("abxcd efxgh x dcxba hgxfe")
     assert check(five_books, ["a", "g"], "letter", True, 5, "--keep-order") == 1
 
     # One card has stubs both ways, and its notes are longer than a page.
-    many_tellings = pictures.lettered_outline("xay " + "a" * 20 + "xay" + "a" * 20)
+    many_tellings = lettered_outline("xay " + "a" * 20 + "xay" + "a" * 20)
     assert check(many_tellings, [], "a4", True, None)
 
     title = "A long title. " * 150 + "End"
-    tall = [pictures.Episode(reference, title, "lost") for reference in "12"]
+    tall = [Episode(reference, title, "lost") for reference in "12"]
     assert check({"Luke": tall}, ["lost"], "letter", False, None) == 2
 
     for seed in range(80):
         print("seed", seed)
         rng = random.Random(seed)
-        check_at_random(rng, pictures.small_outline(rng))
-        check_at_random(rng, pictures.crowded_outline(rng), "--keep-order")
-        check_at_random(rng, pictures.large_outline(rng, rng.randint(2, 5), 40))
+        check_at_random(rng, small_outline(rng))
+        check_at_random(rng, crowded_outline(rng), "--keep-order")
+        check_at_random(rng, large_outline(rng, rng.randint(2, 5), 40))
 
     for book_count, story_size in [(4, 1000), (12, 200)]:
-        books = pictures.large_outline(random.Random(1), book_count, story_size)
+        books = large_outline(random.Random(1), book_count, story_size)
         assert check(books, [books["Book 0"][0].tag], "letter", False, None) > 1
 
 

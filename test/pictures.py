@@ -5,9 +5,10 @@ import random
 import re
 from collections import namedtuple
 
+from support.outlines import crowded_outline, large_outline, lettered_outline
+from support.outlines import random_lesson, small_outline
 from support.program import draw_picture
 
-Episode = namedtuple("Episode", "reference title tag")
 Card = namedtuple("Card", "column book episode left right top bottom is_gold is_dashed number")
 Join = namedtuple("Join", "start end color thickness curves")
 Box = namedtuple("Box", "left right top bottom")
@@ -306,66 +307,6 @@ def check(books, lesson, *options):
     for a, b in level:
         assert not any((passed, a.top) in occupied for passed in range(a.column + 1, b.column))
     return len(level)
-
-
-def small_outline(rng):
-    references = ["1:1-5", "2:3–9,  12", "<3> & \"4\"", "#7", "[16:9-20]", "十二章"]
-    titles = ["", "The same title", "A title that's long enough to take up three lines of its card"]
-    tags = [*"abcdefghij", "", ""]
-    return {
-        f"Book {number}": [
-            Episode(rng.choice(references), rng.choice(titles), rng.choice(tags))
-            for _ in range(rng.randint(1, 10))
-        ]
-        for number in range(rng.choice([1, 2, 3, 4, 4, 5, 10]))
-    }
-
-
-# Each short book has a partner on the far side, which tells the same episodes in another order. One
-# episode is in nearly every book, and keeps them side by side, so many curves share a few rows.
-def crowded_outline(rng):
-    left, right = [], []
-    for pair in range(rng.randint(2, 6)):
-        tags = [f"{pair}{letter}" for letter in rng.choices("abcdefgh", k=rng.randint(2, 6))]
-        at = len(tags) // 2
-        left.append(tags[:at] + ["x"] + tags[at:])
-        right.append(left[-1][::-1] if rng.random() < 0.8 else rng.sample(left[-1], len(tags)))
-    middle = [rng.choice([["x"], ["x"], ["x", ""], ["0a", "x"]]) for _ in range(rng.randint(0, 2))]
-    title = rng.choice(["", "A title"])
-    return {
-        f"Book {number}": [Episode(f"{at + 1}", title, tag) for at, tag in enumerate(tags)]
-        for number, tags in enumerate(left + middle + rng.sample(right, len(right)))
-    }
-
-
-# Up to three parts, each a tag or a book and a reference, and not always in the case as typed.
-def random_lesson(rng, books):
-    lesson = []
-    for book in rng.choices(list(books), k=rng.randint(0, 3)):
-        episode = rng.choice(books[book])
-        name = rng.choice([episode.tag, ""]) or f"{book}  {episode.reference}"
-        lesson.append(rng.choice([name, name.upper()]))
-    return lesson
-
-
-# Each book tells most of one story, and moves about one episode in ten.
-def large_outline(rng, book_count, story_size):
-    books = {}
-    for number in range(book_count):
-        told = [event for event in range(story_size) if rng.random() < 0.8]
-        told.sort(key=lambda event: rng.uniform(0, story_size) if rng.random() < 0.1 else event)
-        books[f"Book {number}"] = [
-            Episode(f"{at + 1}", f"Event {event}", f"{event}") for at, event in enumerate(told)
-        ]
-    return books
-
-
-# Each word is a book, and each letter is an episode with that tag.
-def lettered_outline(words):
-    return {
-        word: [Episode(f"{at + 1}", "A title", tag) for at, tag in enumerate(word)]
-        for word in words.split()
-    }
 
 
 def main():
