@@ -6,10 +6,11 @@ from collections import defaultdict, namedtuple
 
 import pages
 import pictures
-from pictures import GOLD_RIBBON, box_of, of_class
+from pictures import GOLD_RIBBON
 from support.outlines import crowded_outline, moved_outline, outline_of, random_lesson
 from support.outlines import read_gospels, shuffled_outline, small_outline
 from support.program import draw_pages, draw_picture
+from support.shapes import box_of, height_at, of_class, point_on
 
 LONGEST_OVERLAP = 100
 MOST_CURVES = 16  # at one height between two columns
@@ -19,11 +20,6 @@ CELL = 21  # further than any two ribbons can touch from
 
 # `along` is how far it is from the ribbon's start, and `angle` is the way that it's heading.
 Sample = namedtuple("Sample", "x y along angle")
-
-
-def point_on(curve, t):
-    weights = (1 - t) ** 3, 3 * t * (1 - t) ** 2, 3 * t * t * (1 - t), t**3
-    return [sum(weight * point[axis] for weight, point in zip(weights, curve)) for axis in (0, 1)]
 
 
 def samples_of(join):
@@ -42,7 +38,7 @@ def crowd_between(left, right, joins):
     changes = []
     for join in joins:
         if join.start.right < left and right < join.end.left:
-            top, bottom = sorted(round(pictures.height_at(join.curves, x)) for x in (left, right))
+            top, bottom = sorted(round(height_at(join.curves, x)) for x in (left, right))
             changes += [(top, 1), (bottom, -1)]
     count = most = 0
     for _, change in sorted(changes):

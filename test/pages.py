@@ -5,17 +5,14 @@ import random
 from collections import Counter
 
 import pictures
-from pictures import SVG, Box, box_of, is_inside, numbers, of_class, placed_boxes
 from support.outlines import Episode, crowded_outline, large_outline, lettered_outline
 from support.outlines import random_lesson, small_outline
 from support.program import draw_pages, draw_picture
+from support.shapes import Box, box_of, height_at, is_inside, lines_of, numbers, of_class
+from support.shapes import placed_boxes
 
 PAPERS = {"letter": (215.9, 279.4), "a4": (210, 297)}
 BANNER = 73  # the height that two lines take
-
-
-def lines_of(element):
-    return [line.text for line in element.iter(SVG + "text")]
 
 
 # The pages take each book's cards in turn, and only move whole rows up.
@@ -111,7 +108,7 @@ def check_misses(join, box):
     for curve in join.curves:
         left, right = max(curve[0][0], box.left - reach), min(curve[3][0], box.right + reach)
         if left <= right:
-            heights = [pictures.height_at([curve], x) for x in (left, right)]
+            heights = [height_at([curve], x) for x in (left, right)]
             is_upright = curve[0][0] == curve[3][0]
             top, bottom = sorted([curve[0][1], curve[3][1]] if is_upright else heights)
             assert bottom + reach < box.top or box.bottom < top - reach, (join, box)

@@ -2,61 +2,18 @@
 # Gives the built program many outlines, and checks the rules in NOTES.md against the SVG alone,
 # going by the coordinates of its shapes as a reader would.
 import random
-import re
 from collections import namedtuple
 
 from support.outlines import crowded_outline, large_outline, lettered_outline
 from support.outlines import random_lesson, small_outline
 from support.program import draw_picture
+from support.shapes import SVG, Box, box_of, curves_of, height_at, is_inside, numbers, of_class
+from support.shapes import placed_boxes
 
 Card = namedtuple("Card", "column book episode left right top bottom is_gold is_dashed number")
 Join = namedtuple("Join", "start end color thickness curves")
-Box = namedtuple("Box", "left right top bottom")
-SVG = "{http://www.w3.org/2000/svg}"
 GOLD_CARD, GOLD_RIBBON, LEVEL_RIBBON = "#ffe58a", "#f2b705", "#b4cbe0"
 INK = "#22282f"
-
-
-def of_class(parent, name):
-    return [child for child in parent if name in child.get("class", "").split()]
-
-
-def numbers(path):
-    return [int(number) for number in re.findall(r"-?\d+", path.get("d"))]
-
-
-# The box around a shape and its stroke. For text, that's only where its line starts.
-def box_of(shape):
-    reach = int(shape.get("stroke-width", 0)) / 2
-    if shape.tag == SVG + "text":
-        y, size = int(shape.get("y")), int(shape.get("font-size"))
-        xs, ys = [int(shape.get("x"))], [y - size, y + size / 4]
-    elif shape.tag == SVG + "rect":
-        x, y, width, height = (int(shape.get(key, 0)) for key in ("x", "y", "width", "height"))
-        xs, ys = [x, x + width], [y, y + height]
-    elif shape.get("class") == "ends":
-        xs, ys = numbers(shape)[0::3] + numbers(shape)[2::3], numbers(shape)[1::3]
-    else:  # A curve stays between its control points.
-        xs, ys = numbers(shape)[0::2], numbers(shape)[1::2]
-    return Box(min(xs) - reach, max(xs) + reach, min(ys) - reach, max(ys) + reach)
-
-
-# Yields the box of each shape in a group, measured from the picture's corner.
-def placed_boxes(element, x=0, y=0, measure=box_of):
-    if element.get("transform"):
-        move = re.fullmatch(r"translate\((-?\d+) (-?\d+)\)", element.get("transform"))
-        x, y = x + int(move[1]), y + int(move[2])
-    if element.tag == SVG + "g":
-        for child in element:
-            yield from placed_boxes(child, x, y, measure)
-    else:
-        box = measure(element)
-        yield Box(box.left + x, box.right + x, box.top + y, box.bottom + y)
-
-
-def is_inside(inner, outer):
-    across = outer.left <= inner.left and inner.right <= outer.right
-    return across and outer.top <= inner.top and inner.bottom <= outer.bottom
 
 
 # Every shape is inside the picture, and neither the header nor the legend covers the chart.
@@ -115,13 +72,6 @@ def read_cards(chart, books):
     return cards
 
 
-# Returns the four control points of each of a path's curves.
-def curves_of(path):
-    assert re.fullmatch(r"M\S+ \S+( C\S+( \S+){5})+", path.get("d"))
-    points = list(zip(numbers(path)[0::2], numbers(path)[1::2]))
-    return [points[at : at + 4] for at in range(0, len(points) - 1, 3)]
-
-
 # Returns the two cards that each ribbon touches, and how it's drawn.
 def read_joins(chart, cards):
     layers = [child.get("class") for child in chart]
@@ -176,17 +126,6 @@ def check_ends(chart, panels, joins):
         outer1, _, _, outer2, _, _ = numbers(ends)
         assert outer1 <= panels[join.start.column].right + 1
         assert outer2 >= panels[join.end.column].left - 1
-
-
-def height_at(curves, x):
-    curve = next(curve for curve in curves if curve[0][0] <= x <= curve[3][0])
-    low, high = 0, 1
-    for _ in range(24):
-        t = (low + high) / 2
-        weights = (1 - t) ** 3, 3 * t * (1 - t) ** 2, 3 * t * t * (1 - t), t**3
-        reached = sum(weight * point[0] for weight, point in zip(weights, curve))
-        low, high = (t, high) if reached < x else (low, t)
-    return sum(weight * point[1] for weight, point in zip(weights, curve))
 
 
 # A curve that passes a book mustn't point at a card's side. Nor may it touch the ends of that
