@@ -4,11 +4,11 @@ import math
 import random
 from collections import defaultdict, namedtuple
 
-import pages
-import pictures
-from pictures import GOLD_RIBBON
+from support.charts import GOLD_RIBBON, read_cards, read_joins
 from support.outlines import crowded_outline, moved_outline, outline_of, random_lesson
 from support.outlines import read_gospels, shuffled_outline, small_outline
+from support.page_rules import check_pages, match_cards
+from support.picture_rules import check_picture
 from support.program import draw_pages, draw_picture
 from support.shapes import box_of, height_at, of_class, point_on
 
@@ -86,9 +86,10 @@ def check_thickness(joins):
                     assert join.thickness >= other.thickness, (join.start, other.start)
 
 
-# Returns the most curves that pass one height between two columns.
-def check_chart(chart, cards):
-    joins = pictures.read_joins(chart, cards)
+# Checks that no two tags run along each other. Returns the most curves that pass one height between
+# two columns.
+def follow_chart(chart, cards):
+    joins = read_joins(chart, cards)
     panels = [box_of(panel) for panel in of_class(chart, "panel")]
     gutters = [(one.right, other.left) for one, other in zip(panels, panels[1:])]
     crowds = {gutter: crowd_between(*gutter, joins) for gutter in gutters}
@@ -111,40 +112,40 @@ def check_chart(chart, cards):
     return max(crowds.values(), default=0)
 
 
-def check_picture(books, lesson, *options):
+def follow_picture(books, lesson, *options):
     *_, chart, _ = draw_picture(books, lesson, options)
-    return check_chart(chart, pictures.read_cards(chart, books))
+    return follow_chart(chart, read_cards(chart, books))
 
 
 # Returns that count for each page.
-def check_pages(books, lesson, paper, *options, most_rows=1000):
+def follow_pages(books, lesson, paper, *options, most_rows=1000):
     *_, chart, _ = draw_picture(books, lesson, options)
     drawn = draw_pages(books, lesson, [*options, "--paper", paper, "--rows", str(most_rows)])
-    pages.read_cards(drawn, books, pictures.read_cards(chart, books))
-    return [check_chart(page.chart, list(page.cards)) for page in drawn]
+    match_cards(drawn, books, read_cards(chart, books))
+    return [follow_chart(page.chart, list(page.cards)) for page in drawn]
 
 
-# The other scripts' checks keep gaps and stubs apart, however large the crowd.
-def check_at_random(rng, books):
+# The rules for pictures and pages keep gaps and stubs apart, however large the crowd.
+def check_and_follow(rng, books):
     lesson, paper = random_lesson(rng, books), rng.choice(["letter", "a4"])
-    pages.check(books, lesson, paper, False, None, "--keep-order")
-    pictures.check(books, lesson, "--keep-order")
-    check_pages(books, lesson, paper, "--keep-order")
-    return check_picture(books, lesson, "--keep-order")
+    check_pages(books, lesson, paper, False, None, "--keep-order")
+    check_picture(books, lesson, "--keep-order")
+    follow_pages(books, lesson, paper, "--keep-order")
+    return follow_picture(books, lesson, "--keep-order")
 
 
 def main():
     far = outline_of([*"ab", *range(40)], [*range(40), *"ab"])
-    assert pictures.check(far, ["a"]) == 40 and check_picture(far, ["a"]) == 2
+    assert check_picture(far, ["a"]) == 40 and follow_picture(far, ["a"]) == 2
 
     near = outline_of([*"ab", *range(5)], [*range(5), *"ab"])
-    assert pages.check(near, ["a", "b"], "a4", False, None) == 1
-    assert check_pages(near, ["a", "b"], "a4") == [2]
+    assert check_pages(near, ["a", "b"], "a4", False, None) == 1
+    assert follow_pages(near, ["a", "b"], "a4") == [2]
 
     gospels = read_gospels()
-    pictures.check(gospels, ["cleansing the temple"])
-    assert check_picture(gospels, ["cleansing the temple"]) <= 14
-    check_pages(gospels, ["the lord's prayer"], "a4")
+    check_picture(gospels, ["cleansing the temple"])
+    assert follow_picture(gospels, ["cleansing the temple"]) <= 14
+    follow_pages(gospels, ["the lord's prayer"], "a4")
 
     # A crowd of curves crosses on the first page, between the stubs of y and z.
     for half in 2, 4, 6, 8, 9, 15:
@@ -152,15 +153,15 @@ def main():
         mirrored = [*tags[: half + 1 : -1], "m", "n", *tags[half - 1 :: -1]]
         tellings = ["y", *tags, *"abcz"], ["z", *mirrored, *"abcy"], "mn", "mn", "mn"
         books, lesson, rows = outline_of(*tellings, title=""), ["0", "y"], len(tags) + 4
-        assert pages.check(books, lesson, "a4", False, rows, "--keep-order") == 2
-        assert check_pages(books, lesson, "a4", "--keep-order", most_rows=rows) == [2 * half, 0]
+        assert check_pages(books, lesson, "a4", False, rows, "--keep-order") == 2
+        assert follow_pages(books, lesson, "a4", "--keep-order", most_rows=rows) == [2 * half, 0]
 
     crowds = set()
     for seed in range(25):
         print("seed", seed)
         rng = random.Random(seed)
         for make in moved_outline, shuffled_outline, crowded_outline, small_outline:
-            crowds.add(check_at_random(rng, make(rng)))
+            crowds.add(check_and_follow(rng, make(rng)))
     assert MOST_CURVES in crowds and max(crowds) > MOST_CURVES, crowds
 
 
