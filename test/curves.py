@@ -11,10 +11,12 @@ from support.page_rules import check_pages, match_cards
 from support.picture_rules import check_picture
 from support.program import draw_pages, draw_picture
 from support.shapes import box_of, height_at, of_class, point_on
+from support.sizes import GOLD_CURVE_THICKNESS, LEVEL_THICKNESS, PLAIN_CURVE_THICKNESS, THINNEST
 
 LONGEST_OVERLAP = 100
 MOST_CURVES = 16  # at one height between two columns
 LEAST_ANGLE = 20  # in degrees. At less, two ribbons would seem to join and not to cross.
+LEAST_WHITE = 0.9  # With less than this between them, two ribbons touch.
 STEP = 3  # about how far apart a ribbon's samples are
 CELL = 21  # further than any two ribbons can touch from
 
@@ -64,7 +66,7 @@ def contacts(joins, is_excused):
         for at, samples in here.items():
             for other, near in around.items():
                 if at < other and joins[at].start.episode.tag != joins[other].start.episode.tag:
-                    reach = (joins[at].thickness + joins[other].thickness) / 2 + 0.9
+                    reach = (joins[at].thickness + joins[other].thickness) / 2 + LEAST_WHITE
                     for sample in samples:
                         point = sample[:2]
                         distance, nearest = min((math.dist(point, xy), it) for xy, it in near)
@@ -75,10 +77,11 @@ def contacts(joins, is_excused):
 # A curve only gets thinner in company, and a gold one is never thinner than those beside it.
 def check_thickness(joins):
     curves = [join for join in joins if join.start.top != join.end.top]
-    assert all(join.thickness == 20 for join in joins if join.start.top == join.end.top)
+    level = [join for join in joins if join.start.top == join.end.top]
+    assert all(join.thickness == LEVEL_THICKNESS for join in level)
     for join in curves:
-        usual = 14 if join.color == GOLD_RIBBON else 9
-        assert 3 <= join.thickness <= usual, join.start
+        usual = GOLD_CURVE_THICKNESS if join.color == GOLD_RIBBON else PLAIN_CURVE_THICKNESS
+        assert THINNEST <= join.thickness <= usual, join.start
         assert join.thickness == usual or len(curves) > 1, join.start
         if join.color == GOLD_RIBBON:
             for other in curves:

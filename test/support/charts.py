@@ -2,12 +2,18 @@
 # checks the rules that hold for both the whole handout's chart and a page's.
 from collections import namedtuple
 
-from .shapes import SVG, Box, box_of, curves_of, height_at, is_inside, numbers, of_class
+from .shapes import SVG, Box, box_of, curves_of, grown, height_at, is_inside, moved, numbers
+from .shapes import of_class
+from .sizes import EMPTY_ROW, PANEL_FOOT, ROW_GAP
 
 Card = namedtuple("Card", "column book episode left right top bottom is_gold is_dashed number")
 Join = namedtuple("Join", "start end color thickness curves")
 GOLD_CARD, GOLD_RIBBON, LEVEL_RIBBON = "#ffe58a", "#f2b705", "#b4cbe0"
 INK = "#22282f"
+
+BADGE_CORNER = Box(left=-60, right=-4, top=4, bottom=24)  # measured from a card's top right
+BADGE_INSET = 10  # A badge is nearer than this to its card's side.
+FADED_AROUND = 8  # how far from a card a passing ribbon has to have faded
 
 
 # Returns the number on a card, or None, after checking that its badge is at the top right, above
@@ -17,8 +23,8 @@ def read_badge(frame, title, badges):
         return None
     ((outline, digits),) = badges
     card, box = box_of(frame), box_of(outline)
-    corner = Box(card.right - 60, card.right - 4, card.top + 4, card.top + 24)
-    assert is_inside(box, corner) and is_inside(box, card) and card.right - box.right < 10
+    corner = moved(BADGE_CORNER, card.right, card.top)
+    assert is_inside(box, corner) and is_inside(box, card) and card.right - box.right < BADGE_INSET
     assert is_inside(box_of(digits), box) and all(box.bottom < box_of(line).top for line in title)
     assert (outline.get("fill"), outline.get("stroke"), digits.get("fill")) == ("#fff", INK, None)
     return int(digits.text)
@@ -82,8 +88,7 @@ def read_panels(chart, cards):
 
     boxes = [box_of(panel) for panel in panels]
     for card in cards:
-        around = Box(card.left - 8, card.right + 8, card.top - 8, card.bottom + 8)
-        assert is_inside(around, boxes[card.column]), card
+        assert is_inside(grown(card, FADED_AROUND), boxes[card.column]), card
     return boxes
 
 
@@ -134,7 +139,8 @@ def check_ribbons_stay_apart(panels, joins):
 # a book needs a gap for each tag that curves past it.
 def check_added_room(panels, cards, joins):
     rows = sorted({(card.top, card.bottom) for card in cards})
-    assert rows[0][0] == 0 and all(below[0] - above[1] == 8 for above, below in zip(rows, rows[1:]))
+    gaps = [below[0] - above[1] for above, below in zip(rows, rows[1:])]
+    assert rows[0][0] == 0 and all(gap == ROW_GAP for gap in gaps)
 
     curves = [(start, end) for start, end, *_ in joins if start.top != end.top]
     needed = max(
@@ -142,7 +148,8 @@ def check_added_room(panels, cards, joins):
         for passed in range(len(panels))
     )
     empty_rows = max(0, needed - (len(rows) + 1))
-    assert panels[0].bottom == rows[-1][1] + 10 + 37 * empty_rows, (panels[0], rows[-1], needed)
+    bottom = rows[-1][1] + EMPTY_ROW * empty_rows + PANEL_FOOT
+    assert panels[0].bottom == bottom, (panels[0], rows[-1], needed)
 
 
 # Returns the ribbons, after checking how they meet the books and how they pass them.

@@ -4,16 +4,20 @@ from collections import Counter
 from .charts import positions, read_cards, read_joins, read_routes
 from .program import draw_pages, draw_picture
 from .shapes import Box, box_of, height_at, is_inside, lines_of, numbers, of_class, placed_boxes
+from .sizes import BANNER, CLEAR_MM, EMPTY_ROW, MARGIN_MM, NARROWEST, NOTE, PANEL_PADDING, ROW_GAP
+from .sizes import UNDER_NOTES
 
 PAPERS = {"letter": (215.9, 279.4), "a4": (210, 297)}
-BANNER = 73  # the height that two lines take
+STUB_WIDTH = 30  # A stub is narrower than this, with its outline.
+CHAR_WIDTH = 8  # more than a note's characters take, on average
+ROUNDING = 3  # how far off a page's height can be, since its view is in whole pixels
 
 
 # Fills in each page's `cards`, after checking that the pages take each book's cards in turn, and
 # only move whole rows up.
 def match_cards(pages, books, whole_cards):
     left = {name: [card for card in whole_cards if card.book == name] for name in books}
-    bottom = -8
+    bottom = -ROW_GAP
     for page in pages:
         taken = {}
         for group in of_class(page.chart, "book"):
@@ -22,7 +26,7 @@ def match_cards(pages, books, whole_cards):
         assert taken.keys() == books.keys()
         episodes = {name: [card.episode for card in cards] for name, cards in taken.items()}
         page.cards.update(zip(read_cards(page.chart, episodes), sum(taken.values(), [])))
-        rise = bottom + 8
+        rise = bottom + ROW_GAP
         for card, whole in page.cards.items():
             assert card._replace(top=card.top + rise, bottom=card.bottom + rise) == whole
         bottom = max(whole.bottom for whole in page.cards.values())
@@ -38,7 +42,7 @@ def ink_of(shape):
 
 
 # Returns the page's scale in millimeters to a pixel, and the width and height that are left over,
-# after checking that nothing is within 10 mm of an edge, and that no part covers another.
+# after checking that nothing is too near an edge, and that no part covers another.
 def read_scale(page, size):
     assert (page.svg.get("width"), page.svg.get("height")) == tuple(f"{side}mm" for side in size)
     _, _, width, height = map(int, page.svg.get("viewBox").split())
@@ -47,12 +51,13 @@ def read_scale(page, size):
 
     group = page.svg[-1]
     x, y = map(int, group.get("transform").removeprefix("translate(")[:-1].split())
-    free = Box(10 / scale, width - 10 / scale, 10 / scale, height - 10 / scale)
+    clear, margin = CLEAR_MM / scale, MARGIN_MM / scale
+    free = Box(clear, width - clear, clear, height - clear)
     for part in filter(len, group):
         boxes = list(placed_boxes(part, x, y, ink_of))
         assert all(is_inside(box, free) for box in boxes), part.get("class")
         free = free._replace(top=max(box.bottom for box in boxes))
-    return scale, x - 12 / scale, height - 12 / scale - free.top
+    return scale, x - margin, height - margin - free.top
 
 
 def check_ribbons(page, whole_joins):
@@ -80,7 +85,7 @@ def check_stubs(page, whole_joins, joins):
         side, middle = corners[0][0], (corners[0][1] + corners[-1][1]) // 2
         card, (_, tip) = beside[side, middle], max(corners, key=lambda at: abs(at[1] - middle))
         drawn.append((page.cards[card], side, tip < middle, stub.get("fill")))
-        assert card.top < box.top and box.bottom < card.bottom and box.right - box.left < 30
+        assert card.top < box.top and box.bottom < card.bottom and box.right - box.left < STUB_WIDTH
         assert box.left >= card.right - 1 or box.right <= card.left + 1
         for join in joins:
             if join.start.episode.tag != card.episode.tag:
@@ -136,8 +141,8 @@ def room_for(here, whole_joins, notes):
                 passing.setdefault(column, set()).add(start.episode.tag)
     rows = {(card.top, card.bottom) for card in here}
     empty_rows = max(0, max(map(len, passing.values()), default=0) - len(rows) - 1)
-    under = 22 * len(notes) + 38 if notes else 0
-    return sum(bottom - top + 8 for top, bottom in rows) + 37 * empty_rows + under
+    under = NOTE * len(notes) + UNDER_NOTES if notes else 0
+    return sum(bottom - top + ROW_GAP for top, bottom in rows) + EMPTY_ROW * empty_rows + under
 
 
 # Returns how many pages there are.
@@ -160,7 +165,7 @@ def check_pages(books, lesson, paper, is_landscape, most_rows, *options):
         return f"{card.book} {card.episode.reference} (p. {page_of[card]})"
 
     readings = " · ".join(cite(card) for card in whole_cards if card.is_gold)
-    width = max(560, whole_cards[-1].right + 10)
+    width = max(NARROWEST, whole_cards[-1].right + PANEL_PADDING)
     plain_pages = draw_pages(books, [], options) if lesson else pages
     assert len(plain_pages) == len(pages)
     for at, (page, plain) in enumerate(zip(pages, plain_pages)):
@@ -172,18 +177,18 @@ def check_pages(books, lesson, paper, is_landscape, most_rows, *options):
 
         # A page fills the width, unless it's been shrunk, and then it fills the height.
         scale, spare_width, spare_height = read_scale(page, size)
-        is_shrunk = spare_width > 1
-        assert abs(spare_height) < 3 if is_shrunk else size[0] - 25 < scale * width <= size[0] - 24
+        is_shrunk, filled = spare_width > 1, size[0] - 2 * MARGIN_MM
+        assert abs(spare_height) < ROUNDING if is_shrunk else filled - 1 < scale * width <= filled
 
         # Without a lesson, a page has room for a banner, and not for that and the next row too.
         row_count = len({card.top for card in here})
         _, spare_width, spare_height = read_scale(plain, size)
         assert row_count <= (most_rows or row_count)
-        assert row_count == 1 or (spare_width <= 1 and spare_height > BANNER - 3)
+        assert row_count == 1 or (spare_width <= 1 and spare_height > BANNER - ROUNDING)
         if at + 1 < len(pages) and row_count != most_rows:
             more = here | {whole for card, whole in pages[at + 1].cards.items() if card.top == 0}
             more_notes = expected_notes(more, by_tag, cite)
-            if all(8 * len(text) < width for _, text in notes + more_notes):
-                grown = room_for(more, whole_joins, more_notes) - room_for(here, whole_joins, notes)
-                assert spare_width > 1 or grown > spare_height - BANNER - 3
+            if all(CHAR_WIDTH * len(text) < width for _, text in notes + more_notes):
+                extra = room_for(more, whole_joins, more_notes) - room_for(here, whole_joins, notes)
+                assert spare_width > 1 or extra > spare_height - BANNER - ROUNDING
     return len(pages)

@@ -33,13 +33,14 @@ def parallels(cards):
 
 # The tags that have a curve are counted from 1 as they're read, and only their cards have numbers.
 def check_numbers(cards, joins, legend):
-    moved = {join.start.episode.tag for join in joins if join.start.top != join.end.top}
+    curved = {join.start.episode.tag for join in joins if join.start.top != join.end.top}
     in_reading_order = sorted(cards, key=lambda card: (card.left, card.top))
-    tags = dict.fromkeys(card.episode.tag for card in in_reading_order if card.episode.tag in moved)
+    as_read = [card.episode.tag for card in in_reading_order]
+    tags = dict.fromkeys(tag for tag in as_read if tag in curved)
     expected = {tag: at + 1 for at, tag in enumerate(tags)}
     for card in cards:
         assert card.number == expected.get(card.episode.tag), card
-    assert any(of_class(entry, "badge") for entry in legend) == bool(moved)
+    assert any(of_class(entry, "badge") for entry in legend) == bool(curved)
 
 
 def name_key(name):

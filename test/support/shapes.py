@@ -18,6 +18,14 @@ def numbers(path):
     return [int(number) for number in re.findall(r"-?\d+", path.get("d"))]
 
 
+def moved(box, x, y):
+    return Box(box.left + x, box.right + x, box.top + y, box.bottom + y)
+
+
+def grown(box, reach):
+    return Box(box.left - reach, box.right + reach, box.top - reach, box.bottom + reach)
+
+
 # The box around a shape and its stroke. For text, that's only where its line starts.
 def box_of(shape):
     reach = int(shape.get("stroke-width", 0)) / 2
@@ -31,7 +39,7 @@ def box_of(shape):
         xs, ys = numbers(shape)[0::3] + numbers(shape)[2::3], numbers(shape)[1::3]
     else:  # A curve stays between its control points.
         xs, ys = numbers(shape)[0::2], numbers(shape)[1::2]
-    return Box(min(xs) - reach, max(xs) + reach, min(ys) - reach, max(ys) + reach)
+    return grown(Box(min(xs), max(xs), min(ys), max(ys)), reach)
 
 
 # Yields the box of each shape in a group, measured from the picture's corner.
@@ -43,8 +51,7 @@ def placed_boxes(element, x=0, y=0, measure=box_of):
         for child in element:
             yield from placed_boxes(child, x, y, measure)
     else:
-        box = measure(element)
-        yield Box(box.left + x, box.right + x, box.top + y, box.bottom + y)
+        yield moved(measure(element), x, y)
 
 
 def is_inside(inner, outer):
