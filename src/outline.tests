@@ -34,6 +34,8 @@ test "a blank tag is no tag, so that it joins nothing" {
   expect episodes("1:1 | Start |  ")[0].tag is none
 }
 
+test "a placeholder is a tag like any other" { expect episodes("1:1 | Start | -")[0].tag == "-" }
+
 test "a tag that only has a zero-width space is blank too" {
   expect episodes("1:1 | Start | \u{200b}")[0].tag is none
 }

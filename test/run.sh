@@ -39,6 +39,12 @@ expect_text err 'no such file or folder'
 expect_exit 0 "$PROGRAM" --help
 expect_text out usage
 
+# The exit code is 101 if the help or the pages' names can't be printed, and 3 for the handout.
+into_full_disk() { "$@" > /dev/full; }
+expect_exit 101 into_full_disk "$PROGRAM" --help
+expect_exit 101 into_full_disk "$PROGRAM" lake.txt --paper a4 -o unnamed
+expect_exit 3 into_full_disk "$PROGRAM" lake.txt
+
 # Pages go beside --out, in any folder.
 mkdir work pages
 (cd work && expect_exit 0 "$PROGRAM" ../lake.txt --paper a4 -o ../pages/talk.svg)
