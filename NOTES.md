@@ -70,8 +70,8 @@
   empty rows that its own curves need, and not the whole handout's.
 
 ### Pages
-- A page prints on one sheet. It has the title, "Page 2 of 5", any lesson's banner with each
-  reading's page, every book's name and the legend, which explains stubs just when the page has one.
+- A page has the title, "Page 2 of 5", any lesson's banner with each reading's page, every book's
+  name and the legend, which explains stubs just when the page has one.
 - Columns, rows, numbers and colors are the whole handout's, and so is whether a card is dashed.
 - All pages share one scale, at which the columns fill the width, or the header and the legend do if
   they're wider. A page that's too tall or too wide even so is shrunk to fit, and never cropped.
